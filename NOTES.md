@@ -1,0 +1,14 @@
+# Notes
+
+## Open questions
+- **Which tones are standard?** SPEC.md doesn't list them. The program uses the usual 50 CTCSS tones, from 67.0 to 254.1 Hz, and also the military 150.0 Hz. That makes 150.0 and 151.4 Hz the spec's two close tones: they are 1.4 Hz apart, and no other pair is closer than 2.3 Hz. If 150.0 isn't wanted, it has to come out of the list in src/tones.stet and the one in the tests.
+- **How is a reading written?** "In tenths of a hertz" is taken to mean a whole number, such as `885` for 88.5 Hz. A line such as `88.5` is marked invalid, since a file that could use either unit would leave `100` open to a guess.
+- **What is the supported range?** It's taken to be the sub-audible band, from 0 to 300.0 Hz.
+
+## Rules that must always hold
+1. For every reading in the supported range, the table and the search give the same result.
+2. A snapped tone is always a standard tone within the tolerance of its reading.
+3. A reading within tolerance of two tones is never snapped to either.
+4. A reading within tolerance of exactly one tone is always snapped to it.
+5. The output has one verdict per reading, in the input's order.
+6. A damaged line is never taken for a reading, and a run that lost input or output never looks like a success.
