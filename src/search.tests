@@ -1,0 +1,29 @@
+import ./model
+
+fn shown(reading: Reading, tolerance: Tolerance) -> Text {
+  match snap(reading, tolerance) {
+    :snapped(tone) => "{standard[tone]}"
+    :ambiguous => "ambiguous"
+    :unmatched => "unmatched"
+  }
+}
+
+test "the tolerance includes its edges" {
+  expect shown(875, 10) == "885" and shown(895, 10) == "885"
+  expect shown(874, 10) == "unmatched" and shown(896, 10) == "unmatched"
+  expect shown(885, 0) == "885" and shown(886, 0) == "unmatched"
+}
+
+test "a reading near both close tones is rejected, even if one is nearer" {
+  expect shown(1503, 10) == "1500" and shown(1511, 10) == "1514"
+  expect shown(each(1504, 1507, 1510), 10) == "ambiguous"
+  expect shown(1507, 7) == "ambiguous" and shown(1507, 6) == "unmatched"
+  expect shown(1514, 14) == "ambiguous"
+}
+
+test "every reading gets the model's verdict" {
+  tolerance = each(0, 6, 7, 10, 12, 38, 670, 3000, Int.max_value())
+  for reading in 0..=3000 {
+    expect shown(Reading(reading), tolerance) == model.verdict(reading, tolerance)
+  }
+}

@@ -1,0 +1,44 @@
+// The standard tones, and what it means to snap a reading to one.
+// Every frequency is a whole number of tenths of a hertz, so 885 is 88.5 Hz.
+
+pub const max_reading = 3000  // The sub-audible band ends at 300 Hz.
+pub const tone_count = 51
+
+pub type Reading = u16 where it <= max_reading
+
+// How far a reading may be from its tone. A reading at exactly this distance is within tolerance.
+pub type Tolerance = Int where it >= 0
+
+// A position in `standard`.
+pub type Tone = u8 where it < tone_count
+
+// The 50 CTCSS tones and the military 150.0 Hz. The search needs them in rising order.
+pub const standard: [u16; tone_count] = [
+  670, 693, 719, 744, 770, 797, 825, 854, 885, 915,
+  948, 974, 1000, 1035, 1072, 1109, 1148, 1188, 1230, 1273,
+  1318, 1365, 1413, 1462, 1500, 1514, 1567, 1598, 1622, 1655,
+  1679, 1713, 1738, 1773, 1799, 1835, 1862, 1899, 1928, 1966,
+  1995, 2035, 2065, 2107, 2181, 2257, 2291, 2336, 2418, 2503,
+  2541,
+]
+
+pub type Verdict = snapped(Tone) | ambiguous | unmatched
+
+pub spec fn is_near(tone: Int, reading: Int, tolerance: Int) -> Bool {
+  0 <= tone < tone_count and reading - tolerance <= standard[tone] <= reading + tolerance
+}
+
+// Whether this is the verdict that a reading should get. Both methods are proved against this.
+pub spec fn is_right(verdict: Verdict, reading: Int, tolerance: Int) -> Bool {
+  match verdict {
+    :snapped(tone) => every other in 0..tone_count {
+      is_near(other, reading, tolerance) == (other == tone)
+    }
+    :ambiguous => any low in 0..tone_count {
+      any high in low + 1..tone_count {
+        is_near(low, reading, tolerance) and is_near(high, reading, tolerance)
+      }
+    }
+    :unmatched => every tone in 0..tone_count { not is_near(tone, reading, tolerance) }
+  }
+}
