@@ -5,6 +5,7 @@ fn shown(reading: Reading, tolerance: Tolerance) -> Text {
     :snapped(tone) => "{standard[tone]}"
     :ambiguous => "ambiguous"
     :unmatched => "unmatched"
+    :out_of_range | :invalid => panic("a supported reading was refused")
   }
 }
 

@@ -22,7 +22,12 @@ pub const standard: [u16; tone_count] = [
   2541,
 ]
 
-pub type Verdict = snapped(Tone) | ambiguous | unmatched
+pub type Verdict =
+  | snapped(Tone)
+  | ambiguous     // The reading is within tolerance of two or more tones.
+  | unmatched     // The reading is within tolerance of none.
+  | out_of_range  // The line is a number above max_reading.
+  | invalid       // The line isn't a number.
 
 pub spec fn is_near(tone: Int, reading: Int, tolerance: Int) -> Bool {
   0 <= tone < tone_count and reading - tolerance <= standard[tone] <= reading + tolerance
@@ -40,5 +45,6 @@ pub spec fn is_right(verdict: Verdict, reading: Int, tolerance: Int) -> Bool {
       }
     }
     :unmatched => every tone in 0..tone_count { not is_near(tone, reading, tolerance) }
+    :out_of_range | :invalid => false
   }
 }
