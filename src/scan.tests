@@ -20,3 +20,45 @@ test "anything but a whole number is invalid" {
   expect parse(each(" ", "88.5", "-885", "+885", "8 85", "885 Hz", "1O35", "885\r915", "٨٨٥"))
     == [:invalid]
 }
+
+// The end of a text is left to the plain parser, so a line needs this after it to try the fast one.
+const filler = "885\n".repeat(20)
+
+test "the fast parser reads every short number, with either ending" {
+  ending = each("\n", "\r\n")
+  text = List.filled_by(10_001, number => "{number}{ending}").join("") + filler
+  lines = parse(text)
+  expect lines.size == 10_021
+  for number in 0..=10_000 {
+    expect lines[number] == if number <= 3000 { :reading(Reading(number)) } else { :out_of_range }
+  }
+}
+
+test "the fast parser agrees with the plain one on any byte in any place" {
+  line = each("7\n", "67\n", "885\n", "1514\n", "1514\r\n")
+  for place in 0..line.size {
+    for byte in 0..=255 {
+      var text = concat([line, filler])
+      text[place] = u8(byte)
+      expect parse(text) == plain_parse(text)
+    }
+  }
+}
+
+table Piece       | text: Str {
+  digit           | "2"
+  zero            | "0"
+  reading         | "1514\n"
+  line_feed       | "\n"
+  carriage_return | "\r"
+  space           | " "
+  point           | "."
+}
+
+test "the fast parser agrees with the plain one at any place in a block" (pieces: List<Piece>) {
+  middle = pieces.map(piece => piece.text).join("")
+  for offset in 0..=block_size {
+    text = "0".repeat(offset) + "\n" + middle + filler.first_bytes(offset + word_size)
+    expect parse(text) == plain_parse(text)
+  }
+}
