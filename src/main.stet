@@ -1,20 +1,28 @@
 // The command line, and the exit codes.
 import cli
 import io
+import ./compare
 import ./input
 import ./output
+import ./scan { Line }
 import ./snapper { Method, Snapper }
 import ./tones { Tolerance }
 
 // Snaps measured access tones to the standard ones. Every frequency is a whole number of tenths of
 // a hertz, so 885 is 88.5 Hz.
 type Command =
-  | snap(Snap)  // print a verdict for each line of a scan
+  | snap(Snap)        // print a verdict for each line of a scan
+  | compare(Compare)  // time the table and the search on a scan
 
 data Snap {
   file: cli.FileOrDash?,    // one reading on each line (default: standard input)
   tolerance: Tolerance,     // how far a reading may be from its tone
   method: Method = :table,  // how to find the tone
+}
+
+data Compare {
+  file: cli.FileOrDash?,  // one reading on each line (default: standard input)
+  tolerance: Tolerance,   // how far a reading may be from its tone
 }
 
 Command is cli.Cli
@@ -23,14 +31,20 @@ Snap is cli.Cli {
   file as "FILE", tolerance as "-t --tolerance TENTHS", method as "-m --method"
 }
 
-type Failure = invalid_lines(count: Int, first: Int) | write_failed(io.Error)
+Compare is cli.Cli { file as "FILE", tolerance as "-t --tolerance TENTHS" }
+
+type Failure = invalid_lines(count: Int, first: Int) | no_readings | write_failed(io.Error)
+
+fn write(bytes: [u8]) {
+  io.write_stdout(bytes) catch e { fail Failure.write_failed(e) }
+}
 
 // An invalid line gets a verdict like any other, and only fails the run once all are written.
-fn snap(options: Snap) {
+fn run_snap(options: Snap) {
   snapper = Snapper(options.method, options.tolerance)
   var lines_done = 0, invalid_count = 0, first_invalid: Int? = none
   input.each_batch(options.file?.path(), lines => {
-    io.write_stdout(output.render(snapper.snap_all(lines))) catch e { fail Failure.write_failed(e) }
+    write(output.render(snapper.snap_all(lines)))
 
     invalid_count += lines.count(line => line is :invalid)
     if invalid_count > 0 and first_invalid is none {
@@ -43,12 +57,31 @@ fn snap(options: Snap) {
   if first_invalid is some(first) { fail Failure.invalid_lines(invalid_count, first) }
 }
 
+fn run_compare(options: Compare) {
+  var lines = List<Line>()
+  input.each_batch(options.file?.path(), batch => lines.extend(batch))
+  readings = lines.count(line => line is :reading(_))
+  if readings == 0 { fail Failure.no_readings }
+
+  times = compare.measure(lines, options.tolerance)
+  write("lines: {lines.size.with_commas()}, readings in range: {readings.with_commas()}\n")
+  write("{times.summary()}\n")
+}
+
+fn run(command: Command) {
+  match command {
+    :snap(options) => run_snap(options)
+    :compare(options) => run_compare(options)
+  }
+}
+
 fn report(failure: Failure) -> u8 {
   match failure {
     :invalid_lines(count, first) => io.report(
       1,
       "tonesnap: line {first} isn't a whole number of tenths of a hertz (invalid lines: {count})",
     )
+    :no_readings => io.report(1, "tonesnap: the scan has no readings in range to time")
     :write_failed(e) if e.reason is :closed => 141  // As after `| head`, which needs no message.
     :write_failed(e) => io.report(3, "tonesnap: the output is incomplete: {e}")
   }
@@ -56,12 +89,10 @@ fn report(failure: Failure) -> u8 {
 
 fn main() -> u8 {
   command = cli.read<Command>("tonesnap") catch e { return cli.report(e) }
-  match command {
-    :snap(options) => snap(options) catch e {
-      return match e {
-        Failure(failure) => report(failure)
-        io.Error(reason) => io.report(2, "tonesnap: {reason}")
-      }
+  run(command) catch e {
+    return match e {
+      Failure(failure) => report(failure)
+      io.Error(reason) => io.report(2, "tonesnap: {reason}")
     }
   }
 

@@ -58,6 +58,24 @@ test "a reader that goes away ends the tool with 141" with scenarios {
   })
 }
 
+// The simulated clock stands still, so real times are left to the scripts.
+test "compare reports on a scan, and refuses one with nothing to time" with scenarios {
+  with_tool(() => {
+    outcome = run_command("compare -t 10 scan")
+    expect outcome.exit_code == 0 and outcome.stderr == ""
+    expect outcome.stdout.starts_with("lines: 4, readings in range: 3\ntable ")
+    for text in ["", "88.5\n3001\n"] {
+      expect run_command("compare -t 10", input: text) == CommandResult {
+        exit_code: 1,
+        stderr: "tonesnap: the scan has no readings in range to time\n",
+      }
+    }
+
+    expect run_command("compare -t 10 x")
+      == CommandResult { exit_code: 2, stderr: "tonesnap: \"x\": no such file or folder\n" }
+  })
+}
+
 type Measured = Int where 0 <= it <= 3100
 type Narrow = Int where 0 <= it <= 50
 
