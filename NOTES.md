@@ -12,3 +12,11 @@
 4. A reading within tolerance of exactly one tone is always snapped to it.
 5. The output has one verdict per reading, in the input's order.
 6. A damaged line is never taken for a reading, and a run that lost input or output never looks like a success.
+
+## Other rules
+- The tolerance has no default, and may be any whole number from 0 up.
+- Lines end with LF or CR LF, and the last needs no ending. A byte-order mark at the start is dropped.
+- Whitespace around a reading, and leading zeros, are ignored.
+- A blank line or a number with a sign is `invalid`. No line is skipped, so line N of the output is always about line N of the input.
+- After invalid lines, `snap` names the first and counts them all on standard error.
+- `compare` times every line of the scan, including any that are invalid or out of range.
