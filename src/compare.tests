@@ -32,7 +32,7 @@ test "the summary names a winner only if there's a clear one" {
 }
 
 test "each time is filed under its own method" {
-  times = measure(List.filled(batch_size + 2, Line.reading(885)), 10)
+  times = measure(List.filled(batch_size + 2, Line(885)), 10)
   expect [times.by_table, times.by_search, times.table_setup].map(case => case.name)
     == ["table", "search", "setup"]
   expect times.by_table.mean_input_size == 8193.0 and times.by_search.mean_input_size == 8193.0

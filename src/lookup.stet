@@ -1,26 +1,25 @@
-// Snaps a reading by looking it up in a table that has a verdict for every supported reading.
+// Snaps readings by looking them up in a table that has a verdict for every possible line.
 must not panic
 
+import ./scan { Line, not_a_number }
 import ./search
-import ./tones { Reading, Tolerance, Verdict, is_right, max_reading }
+import ./tones { Tolerance, Verdict }
 
 // The verdicts for one tolerance.
-pub type Table { pub readonly tolerance: Tolerance, verdicts: [Verdict; max_reading + 1] }
-  claim every reading in 0..=max_reading {
-    @verdicts[reading] == search.snap(Reading(reading), @tolerance)
-  }
+pub type Table { pub readonly tolerance: Tolerance, verdicts: [Verdict; not_a_number + 1] }
+  claim every line in 0..=not_a_number { @verdicts[line] == search.judge(Line(line), @tolerance) }
 
 pub fn Table.new(tolerance: Tolerance) -> Table {
   claim result.tolerance == tolerance
 
-  var verdicts = [Verdict.unmatched; max_reading + 1]
-  for reading in 0..verdicts.size { verdicts[reading] = search.snap(Reading(reading), tolerance) }
+  var verdicts = [Verdict(0); not_a_number + 1]
+  for line in 0..verdicts.size { verdicts[line] = search.judge(Line(line), tolerance) }
   Table { tolerance, verdicts }
 }
 
-pub fn Table.snap(self, reading: Reading) -> Verdict {
-  claim result == search.snap(reading, @tolerance)
-  claim is_right(result, reading, @tolerance)
+pub fn Table.judge_all(self, lines: [Line]) -> List<Verdict> {
+  claim result.size == lines.size
+  claim every i, line in lines { result[i] == search.judge(line, @tolerance) }
 
-  @verdicts[reading]
+  lines.map(line => @verdicts[line])
 }

@@ -1,8 +1,6 @@
 fn expect_agreement(tolerance: Tolerance) {
-  lookup = Table(tolerance)
-  for reading in 0..=3000 {
-    expect lookup.snap(Reading(reading)) == search.snap(Reading(reading), tolerance)
-  }
+  lines = List.filled_by(not_a_number + 1, line => Line(line))
+  expect Table(tolerance).judge_all(lines) == search.judge_all(lines, tolerance)
 }
 
 test "the table agrees with the search on every reading" {

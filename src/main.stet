@@ -4,9 +4,9 @@ import io
 import ./compare
 import ./input
 import ./output
-import ./scan { Line }
+import ./scan { Line, not_a_number }
 import ./snapper { Method, Snapper }
-import ./tones { Tolerance }
+import ./tones { Tolerance, max_reading }
 
 // Snaps measured access tones to the standard ones. Every frequency is a whole number of tenths of
 // a hertz, so 885 is 88.5 Hz.
@@ -46,9 +46,9 @@ fn run_snap(options: Snap) {
   input.each_batch(options.file?.path(), lines => {
     write(output.render(snapper.snap_all(lines)))
 
-    invalid_count += lines.count(line => line is :invalid)
+    invalid_count += lines.count(line => line == not_a_number)
     if invalid_count > 0 and first_invalid is none {
-      first_invalid = lines.find(:invalid).map(index => lines_done + index + 1)
+      first_invalid = lines.find(not_a_number).map(index => lines_done + index + 1)
     }
 
     lines_done += lines.size
@@ -60,7 +60,7 @@ fn run_snap(options: Snap) {
 fn run_compare(options: Compare) {
   var lines = List<Line>()
   input.each_batch(options.file?.path(), batch => lines.extend(batch))
-  readings = lines.count(line => line is :reading(_))
+  readings = lines.count(line => line <= max_reading)
   if readings == 0 { fail Failure.no_readings }
 
   times = compare.measure(lines, options.tolerance)

@@ -2,12 +2,17 @@
 must not panic
 
 import masks
-import ./tones { Reading }
+import ./tones { Reading, max_reading }
 
 const block_size = 64
 const word_size = 4
 
-pub type Line = reading(Reading) | out_of_range | invalid
+// What a line holds: a Reading, or one of the two codes below. Like a Verdict, it's a number so
+// that it can index a table and fill a vector's lane.
+pub type Line = u16 where it <= not_a_number
+
+pub const too_high = max_reading + 1
+pub const not_a_number = max_reading + 2
 
 // Returns what each line of the text holds. The last line doesn't need a line feed.
 pub simd fn parse(text: [u8]) -> List<Line> {
@@ -21,7 +26,7 @@ pub simd fn parse(text: [u8]) -> List<Line> {
       end = block + masks.first_set_bit(feeds)
       feeds = masks.clear_first_set_bit(feeds)
       if parse_short_line(text, start, end) is some(reading) {
-        lines.push(:reading(reading))
+        lines.push(reading)
       } else {
         lines.push(parse_line(text[start..end]))
       }
@@ -66,6 +71,6 @@ fn plain_parse(text: [u8]) -> List<Line> {
 }
 
 fn parse_line(line: [u8]) -> Line {
-  number = line.trim().parse_size_clamped() else return :invalid
-  :reading(Reading.of(number) else return :out_of_range)
+  number = line.trim().parse_size_clamped() else return not_a_number
+  Line(min(number, too_high))
 }

@@ -1,12 +1,9 @@
 import ./model
 
 fn shown(reading: Reading, tolerance: Tolerance) -> Text {
-  match snap(reading, tolerance) {
-    :snapped(tone) => "{standard[tone]}"
-    :ambiguous => "ambiguous"
-    :unmatched => "unmatched"
-    :out_of_range | :invalid => panic("a supported reading was refused")
-  }
+  verdict = snap(reading, tolerance)
+  if verdict == ambiguous { return "ambiguous" }
+  if verdict == unmatched { "unmatched" } else { "{standard[verdict]}" }
 }
 
 test "the tolerance includes its edges" {

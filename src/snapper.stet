@@ -2,9 +2,9 @@
 must not panic
 
 import ./lookup
-import ./scan { Line }
+import ./scan { Line, too_high }
 import ./search
-import ./tones { Reading, Tolerance, Verdict, is_right }
+import ./tones { Tolerance, Verdict, invalid, is_right, max_reading, out_of_range }
 
 pub type Method = table | search
 
@@ -31,24 +31,15 @@ pub fn Snapper.snap_all(self, lines: [Line]) -> List<Verdict> {
   // There's one verdict for each line, in order, and it's the right one.
   claim result.size == lines.size
   claim every i, line in lines {
-    match line {
-      :reading(reading) => is_right(result[i], reading, @tolerance())
-      :out_of_range => result[i] is :out_of_range
-      :invalid => result[i] is :invalid
+    if line <= max_reading {
+      is_right(result[i], line, @tolerance())
+    } else {
+      result[i] == if line == too_high { out_of_range } else { invalid }
     }
   }
 
   match self {
-    :by_table(verdicts) => lines.map(line => judge(line, reading => verdicts.snap(reading)))
-    :by_search(tolerance) =>
-      lines.map(line => judge(line, reading => search.snap(reading, tolerance)))
-  }
-}
-
-inline fn judge(line: Line, snap: fn(Reading) -> Verdict) -> Verdict {
-  match line {
-    :reading(reading) => snap(reading)
-    :out_of_range => :out_of_range
-    :invalid => :invalid
+    :by_table(verdicts) => verdicts.judge_all(lines)
+    :by_search(tolerance) => search.judge_all(lines, tolerance)
   }
 }

@@ -9,9 +9,6 @@ pub type Reading = u16 where it <= max_reading
 // How far a reading may be from its tone. A reading at exactly this distance is within tolerance.
 pub type Tolerance = Int where it >= 0
 
-// A position in `standard`.
-pub type Tone = u8 where it < tone_count
-
 // The 50 CTCSS tones and the military 150.0 Hz. The search needs them in rising order.
 pub const standard: [u16; tone_count] = [
   670, 693, 719, 744, 770, 797, 825, 854, 885, 915,
@@ -22,12 +19,14 @@ pub const standard: [u16; tone_count] = [
   2541,
 ]
 
-pub type Verdict =
-  | snapped(Tone)
-  | ambiguous     // The reading is within tolerance of two or more tones.
-  | unmatched     // The reading is within tolerance of none.
-  | out_of_range  // The line is a number above max_reading.
-  | invalid       // The line isn't a number.
+// The position in `standard` of the tone that a line is snapped to, or one of the four codes below.
+// It's a number and not a variant, so that it can index a table and fill a vector's lane.
+pub type Verdict = u8 where it <= invalid
+
+pub const ambiguous = tone_count         // The reading is within tolerance of two or more tones.
+pub const unmatched = tone_count + 1     // The reading is within tolerance of none.
+pub const out_of_range = tone_count + 2  // The line is a number above max_reading.
+pub const invalid = tone_count + 3       // The line isn't a number.
 
 pub spec fn is_near(tone: Int, reading: Int, tolerance: Int) -> Bool {
   0 <= tone < tone_count and reading - tolerance <= standard[tone] <= reading + tolerance
@@ -35,16 +34,15 @@ pub spec fn is_near(tone: Int, reading: Int, tolerance: Int) -> Bool {
 
 // Whether this is the verdict that a reading should get. Both methods are proved against this.
 pub spec fn is_right(verdict: Verdict, reading: Int, tolerance: Int) -> Bool {
-  match verdict {
-    :snapped(tone) => every other in 0..tone_count {
-      is_near(other, reading, tolerance) == (other == tone)
-    }
-    :ambiguous => any low in 0..tone_count {
+  if verdict < tone_count {
+    every tone in 0..tone_count { is_near(tone, reading, tolerance) == (tone == verdict) }
+  } else if verdict == ambiguous {
+    any low in 0..tone_count {
       any high in low + 1..tone_count {
         is_near(low, reading, tolerance) and is_near(high, reading, tolerance)
       }
     }
-    :unmatched => every tone in 0..tone_count { not is_near(tone, reading, tolerance) }
-    :out_of_range | :invalid => false
+  } else {
+    verdict == unmatched and every tone in 0..tone_count { not is_near(tone, reading, tolerance) }
   }
 }
