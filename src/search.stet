@@ -1,6 +1,7 @@
 // Snaps readings by a binary search of the sorted tones.
 must not panic
 
+import arrays
 import ./scan { Line, too_high }
 import ./tones {
   Reading, Tolerance, Verdict, ambiguous, invalid, is_near, is_right, max_reading, out_of_range,
@@ -35,6 +36,74 @@ pub fn judge(line: Line, tolerance: Tolerance) -> Verdict {
   if line == too_high { out_of_range } else { invalid }
 }
 
-pub fn judge_all(lines: [Line], tolerance: Tolerance) -> List<Verdict> {
-  lines.map(line => judge(line, tolerance))
+const lane_count = 64
+
+// Gives the same verdicts as `judge`, but searches for many lines at once, one in each lane.
+pub simd fn judge_all(lines: [Line], tolerance: Tolerance) -> List<Verdict> {
+  tested claim result.size == lines.size
+  tested claim every i, line in lines { result[i] == judge(line, tolerance) }
+
+  // This fits a lane, and is already enough to reach every tone from any reading.
+  reach = Reading(min(tolerance, max_reading))
+
+  var verdicts = List.filled(lines.size, Verdict(0)), at: Size = 0
+  while at + lane_count <= lines.size {
+    var row = [Line(0); lane_count]
+    for k in 0..lane_count { row[k] = lines[at + k] }
+    for k in 0..lane_count { verdicts[at + k] = judge_in_lane(row[k], reach) }
+    at += lane_count
+  }
+
+  for i in at..lines.size { verdicts[i] = judge(lines[i], tolerance) }
+  verdicts
+}
+
+// The same binary search as `snap`, with no branches.
+inline fn judge_in_lane(line: Line, reach: Reading) -> Verdict {
+  low = Split(max(line, reach) - reach)
+  high = Split(min(line + reach, max_reading))
+
+  var first: u8 = 0
+  if coarse_tones[31] < low.coarse { first = 32 }
+  if coarse_tones[first + 15] < low.coarse { first += 16 }
+  if coarse_tones[first + 7] < low.coarse { first += 8 }
+  if coarse_tones[first + 3] < low.coarse { first += 4 }
+  if coarse_tones[first + 1] < low.coarse { first += 2 }
+  if coarse_tones[first] < low.coarse { first += 1 }
+
+  // No two tones have the same coarse part, so the search stopped at most one place short.
+  if tone_at(first).is_below(low) { first += 1 }
+
+  var verdict = first
+  if high.is_below(tone_at(first)) { verdict = unmatched }
+  if not high.is_below(tone_at(first + 1)) { verdict = ambiguous }
+  if line == too_high { verdict = out_of_range }
+  if line > too_high { verdict = invalid }
+  Verdict(verdict)
+}
+
+// A frequency as two bytes, since one shuffle can read a table of 64 bytes for every lane.
+type Split { coarse: u8, fine: u8 }
+
+inline fn Split.new(frequency: u16) -> Split {
+  require frequency < 4096
+
+  Split { coarse: u8(frequency >> 4), fine: u8(frequency & 15) }
+}
+
+inline fn Split.is_below(self, other: Split) -> Bool {
+  (@coarse < other.coarse) | ((@coarse == other.coarse) & (@fine < other.fine))
+}
+
+// After the real tones come some that no reading can reach.
+const padded_tones: [Split; 64] =
+  arrays.filled_by(position => Split(standard.get(position) else 4095))
+
+const coarse_tones = arrays.map(padded_tones, tone => tone.coarse)
+const fine_tones = arrays.map(padded_tones, tone => tone.fine)
+
+inline fn tone_at(position: u8) -> Split {
+  require position < 64
+
+  Split { coarse: coarse_tones[position], fine: fine_tones[position] }
 }

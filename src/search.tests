@@ -25,3 +25,10 @@ test "every reading gets the model's verdict" {
     expect shown(Reading(reading), tolerance) == model.verdict(reading, tolerance)
   }
 }
+
+test "searching in lanes gives every line the plain search's verdict" {
+  // The extra lines keep the last real ones out of the plain loop at the end.
+  lines = List.filled_by(scan.not_a_number + lane_count, n => Line(n % (scan.not_a_number + 1)))
+  tolerance = each(0, 1, 6, 7, 10, 12, 38, 43, 670, 2330, 2999, 3000, 65_536, Int.max_value())
+  expect judge_all(lines, tolerance) == lines.map(line => judge(line, tolerance))
+}
