@@ -1,11 +1,8 @@
 // The format of a scan file: one reading on each line, in decimal digits.
 must not panic
 
-import masks
-import ./tones { Reading, max_reading }
-
-const block_size = 64
-const word_size = 4
+import ./blocks
+import ./tones { max_reading }
 
 // What a line holds: a Reading, or one of the two codes below. Like a Verdict, it's a number so
 // that it can index a table and fill a vector's lane.
@@ -18,45 +15,50 @@ pub const not_a_number = max_reading + 2
 pub simd fn parse(text: [u8]) -> List<Line> {
   tested claim same as plain_parse
 
-  // Finding a block's line feeds all at once lets the processor work on several lines together.
-  var lines = List<Line>(), start: Size = 0, block: Size = 0
-  while block + block_size + word_size <= text.size {
-    var feeds = masks.bitmask_x64(k => text[block + k] == '\n')
-    while feeds != 0 {
-      end = block + masks.first_set_bit(feeds)
-      feeds = masks.clear_first_set_bit(feeds)
-      if parse_short_line(text, start, end) is some(reading) {
-        lines.push(reading)
-      } else {
-        lines.push(parse_line(text[start..end]))
-      }
+  var lines = List<Line>(), count: Size = 0, at: Size = 0
+  while at < text.size {
+    lines.grow_to(count + (text.size - at) / 4 + blocks.lane_count, 0)
+    run_start = at
+    at = blocks.parse_usual_lines(text, at, edit lines, edit count)
 
-      start = end + 1
+    // An unusual line is most often alone. If not, it's a waste to try a block after each one.
+    is_among_unusual = at == run_start and at > 0
+    plain_end = min(at + if is_among_unusual { plain_stretch } else { 1 }, text.size)
+    lines.grow_to(count + plain_end - at, 0)
+    while at < plain_end {
+      lines[count] = parse_next(text, edit at)
+      count += 1
     }
-
-    block += block_size
   }
 
-  lines.append(plain_parse(text[start..]))
+  lines.truncate(count)
   lines
 }
 
-// Parses the usual line, of one to four digits and perhaps a carriage return, all in one word.
-// Returns none for any other line, and for a number that's out of range.
-inline fn parse_short_line(text: [u8], start: Size, end: Size) -> Reading? {
-  require start <= end, end + word_size <= text.size
+const plain_stretch = 256
+const padding = ascii_set(" \t\r\u{c}")
 
-  if end == start { return none }
-  size = end - start - Int(text[end - 1] == '\r')
-  if size < 1 or size > word_size { return none }
+// Parses the line that starts at `at`, whatever it holds, and moves `at` to the next.
+inline fn parse_next(text: [u8], edit at: Size) -> Line {
+  require at < text.size
 
-  // The shift drops the bytes after the number, and gives it leading zeros.
-  digits = (text.load_le32(start) ^ 0x3030_3030) <<% (32 - 8 * size)
-  if (digits | (digits +% 0x7676_7676)) & 0x8080_8080 != 0 { return none }  // A byte is above 9.
+  while at < text.size and padding.has(text[at]) { at += 1 }
 
-  // The first product joins the digits into two pairs, and the second joins the pairs.
-  pairs = (digits *% 10 +% (digits >> 8)) & 0x00ff_00ff
-  Reading.of((pairs *% (100 << 16 | 1)) >> 16)
+  digits_start = at
+  var number: Line = 0
+  while at < text.size and text[at].is_digit() {
+    number = min(10 * number + (text[at] - '0'), too_high)
+    at += 1
+  }
+
+  if at == digits_start { number = not_a_number }
+  while at < text.size and text[at] != '\n' {
+    if not padding.has(text[at]) { number = not_a_number }
+    at += 1
+  }
+
+  at = min(at + 1, text.size)
+  number
 }
 
 fn plain_parse(text: [u8]) -> List<Line> {

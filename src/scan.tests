@@ -1,3 +1,5 @@
+import sim
+
 test "each line gives one result, whatever its ending" {
   expect parse("") == []
   expect parse(each("885\n1514\n", "885\r\n1514\r\n", "885\n1514")) == [885, 1514]
@@ -20,13 +22,14 @@ test "anything but a whole number is invalid" {
     == [not_a_number]
 }
 
-// The end of a text is left to the plain parser, so a line needs this after it to try the fast one.
+// The start and the end of a text are left to the byte loop, so a line needs this on both sides to
+// try the vector code.
 const filler = "885\n".repeat(20)
 
 test "the fast parser reads every short number, with either ending" {
   ending = each("\n", "\r\n")
-  text = List.filled_by(10_001, number => "{number}{ending}").join("") + filler
-  lines = parse(text)
+  text = filler + List.filled_by(10_001, number => "{number}{ending}").join("") + filler
+  lines = parse(text)[20..]
   expect lines.size == 10_021
   for number in 0..=10_000 {
     expect lines[number] == if number <= 3000 { number } else { too_high }
@@ -34,11 +37,11 @@ test "the fast parser reads every short number, with either ending" {
 }
 
 test "the fast parser agrees with the plain one on any byte in any place" {
-  line = each("7\n", "67\n", "885\n", "1514\n", "1514\r\n")
+  line = each("7\n", "67\n", "885\n", "885\r\n", "1514\n", "1514\r\n")
   for place in 0..line.size {
     for byte in 0..=255 {
-      var text = concat([line, filler])
-      text[place] = u8(byte)
+      var text = concat([filler, line, filler])
+      text[filler.size + place] = u8(byte)
       expect parse(text) == plain_parse(text)
     }
   }
@@ -56,8 +59,41 @@ table Piece       | text: Str {
 
 test "the fast parser agrees with the plain one at any place in a block" (pieces: List<Piece>) {
   middle = pieces.map(piece => piece.text).join("")
-  for offset in 0..=block_size {
-    text = "0".repeat(offset) + "\n" + middle + filler.first_bytes(offset + word_size)
+  for offset in 0..=64 {
+    text = usual_lines(offset) + middle + filler.first_bytes(offset + 4)
     expect parse(text) == plain_parse(text)
   }
+}
+
+// Lines that the vector code takes, and that end this far into one of its blocks.
+fn usual_lines(offset: Size) -> Text {
+  "670\n" + "1000\n".repeat(offset % 4) + "670\n".repeat(16 + offset / 4 - offset % 4)
+}
+
+test "an odd line at any place in a block spoils neither neighbor" {
+  odd = each("", "\r", "7", "67", "1O35", "885\r\r", "885\r7", "12345", "0000885", " 885", "885 ")
+  ending = each("\n", "\r\n")
+  for offset in 0..=64 {
+    for neighbor in ["885", "2541"] {
+      text = usual_lines(offset) + [neighbor, odd, neighbor, filler].join(ending)
+      expect parse(text) == plain_parse(text)
+    }
+  }
+}
+
+test "the fast parser agrees with the plain one on generated scans" (line_count: u8, rarity: u8) {
+  var text = ""
+  for _ in 0..line_count {
+    if Sim.below(rarity % 32 + 1) == 0 { text.add(sim.one_of(Piece.all).text) }
+    text.add("{Sim.below(3300)}{sim.one_of(["\n", "\r\n"])}")
+  }
+
+  expect parse(text) == plain_parse(text)
+}
+
+test "the vector code takes usual lines itself" {
+  text = "670\n" + each("885\n1514\n", "885\r\n1514\r\n").repeat(100)
+  var lines = List.filled(300, Line(0)), count: Size = 0
+  end = blocks.parse_usual_lines(text, 4, edit lines, edit count)
+  expect text.size - end < 80 and lines[..count] == plain_parse(text[4..end])
 }

@@ -1,0 +1,146 @@
+// Parses a scan's usual lines with vector code, a block of 64 bytes at a time.
+//
+// A usual line has three or four digits, as every standard tone does, and then LF or CR LF. So it
+// takes at least four bytes, and each four-byte word of a block ends at most one number. Each word
+// gets a lane, which works out that number, and the lanes that have one are then packed together.
+must not panic
+
+import masks
+import ./scan { Line, too_high }
+
+const block_size = 64
+pub const lane_count = 16
+
+// Parses from the start of a line, and stores the results from `lines[count]` on. It stops before
+// the first unusual line, or near the end of the text or the list, and returns where the next line
+// starts. The items after the new `count` are overwritten.
+pub inline fn parse_usual_lines(
+  text: [u8],
+  start: Size,
+  edit lines: [Line],
+  edit count: Size,
+) -> Size {
+  require start <= text.size
+
+  if start < 4 { return start }  // A lane also reads the word before its own.
+
+  var at = start, previous = Kinds { digits: 0, feeds: 1 << 63, returns: 0 }
+  while at + block_size < text.size and count + lane_count <= lines.size {
+    kinds = Kinds(text, at)
+    kept = store_numbers(text, at, edit lines[count..count + lane_count])
+    faults = kinds.faults(previous)
+    if faults != 0 {
+      fault = masks.first_set_bit(faults)
+      count += (kinds.number_ends(previous) & ((u64(1) << fault) - 1)).count_ones()
+      at += fault
+      break
+    }
+
+    count += kept
+    previous = kinds
+    at += block_size
+  }
+
+  // A number is stored as soon as it ends, which may be just before its line does.
+  if text[at - 1] == '\r' { return at + 1 }
+  while at > start and text[at - 1] != '\n' { at -= 1 }
+  at
+}
+
+// Has a bit for each byte of a block. `returns` has only the CRs that are followed by an LF.
+type Kinds { digits: u64, feeds: u64, returns: u64 }
+
+inline fn Kinds.new(text: [u8], at: Size) -> Kinds {
+  require at + block_size < text.size
+
+  Kinds {
+    digits: masks.bitmask_x64(k => text[at + k] -% '0' < 10),
+    feeds: masks.bitmask_x64(k => text[at + k] == '\n'),
+    returns: masks.bitmask_x64(k => (text[at + k] == '\r') & (text[at + k + 1] == '\n')),
+  }
+}
+
+// Marks the bytes that are this far after a marked one, in the same block or the one before.
+inline fn after(marks: u64, previous_marks: u64, distance: Int) -> u64 {
+  require 0 < distance < 64
+
+  (marks <<% distance) | (previous_marks >> (64 - distance))
+}
+
+// Marks the bytes that show their line to be unusual.
+inline fn Kinds.faults(self, previous: Kinds) -> u64 {
+  first_three = after(@feeds, previous.feeds, 1)
+    | after(@feeds, previous.feeds, 2)
+    | after(@feeds, previous.feeds, 3)
+  fifth_digits = after(@feeds, previous.feeds, 5) & after(@digits, previous.digits, 1) & @digits
+  ~(@digits | @feeds | @returns) | (first_three & ~@digits) | fifth_digits
+}
+
+// Marks the first byte after each number.
+inline fn Kinds.number_ends(self, previous: Kinds) -> u64 {
+  after(@digits, previous.digits, 1) & ~@digits
+}
+
+// Stores the numbers that end in a block, and returns how many there are. They are only right up
+// to the block's first unusual line.
+inline fn store_numbers(text: [u8], at: Size, edit lines: [Line]) -> Size {
+  require 4 <= at, at + block_size <= text.size, lines.size == lane_count
+
+  var before = [u32(0); lane_count], words = [u32(0); lane_count], numbers = [Line(0); lane_count]
+  for k in 0..lane_count { before[k] = text.load_le32(at - 4 + 4 * k) }
+  for k in 0..lane_count { words[k] = text.load_le32(at + 4 * k) }
+  for k in 0..lane_count { numbers[k] = number_ending_in(words[k], before[k]) }
+  filled = masks.bitmask_x16(k => end_flag(words[k], before[k]) != 0)
+
+  // Each half is packed by itself, since a table for all 16 lanes wouldn't fit in the cache.
+  low = Int(filled & 255)
+  high = Int(filled >> 8)
+  var order = [u8(0); lane_count], packed = [Line(0); lane_count]
+  for k in 0..8 { order[k] = set_bits[low][k] }
+  for k in 0..8 { order[8 + k] = set_bits[high][k] | 8 }
+  for k in 0..lane_count { packed[k] = numbers[order[k] & 15] }
+
+  low_count = low.count_ones()
+  for k in 0..8 { lines[k] = packed[k] }
+  for k in 0..8 { lines[low_count + k] = packed[8 + k] }
+  filled.count_ones()
+}
+
+// The four bytes that start one byte before `word` does.
+inline fn one_byte_back(word: u32, before: u32) -> u32 { (word <<% 8) | (before >> 24) }
+
+// Sets bit 4 in the byte of `word` that follows a number. A digit has that bit, unlike CR and LF.
+inline fn end_flag(word: u32, before: u32) -> u32 {
+  one_byte_back(word, before) & ~word & 0x1010_1010
+}
+
+inline fn number_ending_in(word: u32, before: u32) -> Line {
+  // If two numbers end here, the second is on an unusual line, so the first is the one to keep.
+  shift = end_flag(word, before).trailing_zeros() & 24
+  last_four = (before >> shift) | (one_byte_back(word, before) <<% (24 - shift))
+
+  // If there are three digits, the first of these bytes is the LF of the line before.
+  digits = last_four & if last_four & 0x10 == 0 { 0x0f0f_0f00 } else { 0x0f0f_0f0f }
+
+  // The first product joins the digits into two pairs, and the second joins the pairs.
+  pairs = ((digits *% (10 << 8 | 1)) >> 8) & 0x00ff_00ff
+  Line(min((pairs *% (100 << 16 | 1)) >> 16, too_high))
+}
+
+// For each byte, the positions of the bits that are set in it, and then zeros.
+const set_bits: [[u8; 8]; 256] = make_set_bits()
+
+fn make_set_bits() -> [[u8; 8]; 256] {
+  var made = [[u8(0); 8]; 256]
+  for byte in 0..256 {
+    var count = 0
+    for bit in 0..8 {
+      if (byte >> bit) & 1 == 1 {
+        made[byte][count] = u8(bit)
+        count += 1
+      }
+    }
+  }
+
+  made
+}
