@@ -1,27 +1,49 @@
 // The format of the output: one verdict on each line.
-
+import arrays
 import ./tones { Verdict, invalid, standard }
 
 const slot_size = 16
 
-// A line of output, padded so that every line can be copied by the same one instruction.
-type Slot { bytes: [u8; slot_size], size: u8 } where size <= slot_size
+// Each verdict's line, padded so that every line can be copied by the same one instruction.
+const slots: [[u8; slot_size]; invalid + 1] =
+  arrays.filled_by(verdict => slot_for(Verdict(verdict)))
 
-const slots: [Slot; invalid + 1] = make_slots()
+const line_sizes: [LineSize; invalid + 1] =
+  arrays.filled_by(verdict => LineSize(u8(label(Verdict(verdict)).size + 1)))
+
+type LineSize = u8 where it <= slot_size
+
+// Room is made for this many lines at a time, since room for the longest possible output would
+// take three times as long to clear as a usual one.
+const group_size = 512
 
 pub fn render(verdicts: [Verdict]) -> List<u8> {
   tested claim same as plain_render
 
-  // Each line overwrites the padding of the one before.
-  var text = List.filled(verdicts.size * slot_size, u8(0)), size = 0
-  for verdict in verdicts {
-    slot = slots[verdict]
-    text[size..size + slot_size].copy_from(slot.bytes)
-    size += slot.size
+  var text = List<u8>(), size: Size = 0
+  text.reserve(6 * verdicts.size + slot_size * min(verdicts.size, group_size))
+  for group in verdicts.chunks(group_size) {
+    text.grow_to(size + group.size * slot_size, 0)
+    size += write_lines(group, edit text[size..])
   }
 
   text.truncate(size)
   text
+}
+
+// Returns the size of what it wrote. Each line overwrites the padding of the one before.
+simd fn write_lines(verdicts: [Verdict], edit text: [u8]) -> Size {
+  require verdicts.size * slot_size <= text.size
+
+  var size: Size = 0
+  for i, verdict in verdicts {
+    invariant size <= i * slot_size
+
+    text[size..size + slot_size].copy_from(slots[verdict])
+    size += line_sizes[verdict]
+  }
+
+  size
 }
 
 fn plain_render(verdicts: [Verdict]) -> List<u8> {
@@ -40,14 +62,7 @@ fn label(verdict: Verdict) -> Text {
   }
 }
 
-fn make_slots() -> [Slot; invalid + 1] {
-  var made = [Slot { bytes: [0; slot_size], size: 0 }; invalid + 1]
-  for verdict in 0..made.size {
-    line = "{label(Verdict(verdict))}\n"
-    var bytes = [u8(0); slot_size]
-    bytes[..line.size].copy_from(line.bytes)
-    made[verdict] = Slot { bytes, size: u8(line.size) }
-  }
-
-  made
+fn slot_for(verdict: Verdict) -> [u8; slot_size] {
+  line = "{label(verdict)}\n"
+  arrays.filled_by(at => line.get(at) else 0)
 }

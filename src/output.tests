@@ -11,3 +11,11 @@ test "the first and last tones, and no verdicts at all" {
   expect render([0, 50]) == "670\n2541\n".bytes
   expect render([]).is_empty()
 }
+
+test "a batch of several groups, even if every line is the longest" {
+  count = each(group_size - 1, group_size, 3 * group_size + 1)
+  mixed = List.filled_by(count, n => Verdict(n * 7 % (invalid + 1)))
+  expect render(mixed) == plain_render(mixed)
+  expect render(List.filled(count, Verdict(tones.out_of_range)))
+    == "out-of-range\n".repeat(count).bytes
+}
