@@ -1,28 +1,135 @@
-// Reads a scan a piece at a time, so that a file of any size takes little memory.
+// Reads a scan a piece at a time, so that a file of any size takes little memory, and works on
+// several pieces at once.
+import cores
 import io
 import ./scan { Line }
 
 const byte_order_mark: [u8; 3] = [0xef, 0xbb, 0xbf]
 
-// Passes on all the lines of a file, in order, a batch at a time. With no path, it reads standard
-// input.
-pub fn each_batch<E>(path: Path?, handle: fn([Line]) fails E) {
-  var reader = io.reader_or_stdin(path)
-  skip_byte_order_mark(edit reader)
+// A piece of this size stays in a core's cache, along with all that's made from it.
+const piece_size = 256 * 1024
 
-  var unfinished = 0  // The size of the line that the buffer holds only the start of.
-  while reader.fill(unfinished + 1) > unfinished {
-    if reader.buffered()[unfinished..].find_last('\n') is some(line_feed) {
-      end = unfinished + line_feed + 1
-      handle(scan.parse(reader.buffered()[..end]))
-      reader.skip(end)
+// Only one core at a time can write, or read from a pipe, so more than these would only wait.
+const most_cores_for_file = 8
+const most_cores_for_stream = 3
+
+// Passes all the lines of a file to `work`, a batch at a time and on any core, and then passes the
+// results to `add` in the file's order. With no path, it reads standard input.
+pub inline fn fold<S: Owned, R: Copy + Owned, E: Copy>(
+  path: Path?,
+  take initial: S,
+  work: concurrent fn(take List<Line>) -> R,
+  add: concurrent fn(edit S, take R) fails E | io.Error,
+) -> S fails E | io.Error {
+  match take open(path) {
+    :large_file(file, size) => {
+      cores.at_most(most_cores_for_file)
+      cores.fold_stream(
+        Pieces { size },
+        Pieces.next,
+        :in_order,
+        initial,
+        ((start, end)) => work(parse_piece(file, size, start, end)),
+        add,
+      ).0
     }
+    :stream(reader) => {
+      // A short file is done sooner than a thread can start.
+      cores.at_most(if reader.size() is none { most_cores_for_stream } else { 1 })
+      cores.fold_stream(
+        Stream(reader),
+        Stream.next,
+        :in_order,
+        initial,
+        chunk => work(chunk.parse()),
+        add,
+      ).0
+    }
+  }
+}
 
-    unfinished = reader.buffered().size
+// Each core reads its own pieces of a large file. Anything else is read in order.
+type Source = large_file(io.File, size: Size) | stream(io.Reader)
+
+fn open(path: Path?) -> Source {
+  opened: io.File? = if path is some(named) { io.open(named) } else { io.open_stdin() }
+  file = take opened else return :stream(io.stdin())
+  stat = file.stat()
+  if stat.kind is :file and stat.size > piece_size {
+    :large_file(file, Size(stat.size))
+  } else {
+    :stream(file.into_reader())
+  }
+}
+
+type Pieces { size: Size, at: Size = 0 }
+
+// Returns the offsets where the next piece starts and ends.
+fn Pieces.next(edit self) -> (Size, Size)? {
+  if @at == @size { return none }
+  start = @at
+  @at = min(start + piece_size, @size)
+  (start, @at)
+}
+
+// Parses the lines that start in `start..end`, of a file that had this size when it was opened.
+fn parse_piece(file: io.File, size: Size, start: Size, end: Size) -> List<Line> {
+  require start < end <= size
+
+  // The byte before the piece says if a line starts there. A few after it usually finish its last.
+  from = max(start - 1, 0)
+  var text = file.read_exact(from, min(end + 16, size) - from) else fail file.error(:busy)
+  last_byte = end - 1 - from
+  first_line = if start > 0 {
+    1 + (text[..last_byte].find('\n') else return [])
+  } else if text.starts_with(byte_order_mark) {
+    byte_order_mark.size
+  } else {
+    0
   }
 
-  if unfinished > 0 { handle(scan.parse(reader.buffered())) }
+  var searched = last_byte
+  while from + text.size < size and not text[searched..].has('\n') {
+    searched = text.size
+    more = min(piece_size, size - from - searched)
+    text.append(file.read_exact(from + searched, more) else fail file.error(:busy))
+  }
+
+  text.truncate(searched + text[searched..].find_or_end('\n') + 1)
+  scan.parse(text[first_line..])
 }
+
+// `unfinished` is the line that has only partly arrived.
+type Stream { reader: io.Reader, unfinished: List<u8> = [] }
+
+// Whole lines. The first is kept apart, so that joining it to its start doesn't copy the rest.
+type Chunk { first_line: List<u8>, bytes: List<u8>, rest_start: Size }
+
+fn Stream.new(take reader: io.Reader) -> Stream {
+  var stream = Stream { reader }
+  skip_byte_order_mark(edit stream.reader)
+  stream
+}
+
+// Returns as soon as a line is complete, so that a slow writer gets each answer at once.
+fn Stream.next(edit self) -> Chunk? {
+  while @reader.next() is some(arrived) {
+    var bytes = arrived
+    if bytes.find_last('\n') is some(last_feed) {
+      var first_line = replace(edit @unfinished, bytes.split_off(last_feed + 1))
+      rest_start = bytes.find_or_end('\n') + 1
+      first_line.extend(bytes[..rest_start])
+      return Chunk { first_line, bytes, rest_start }
+    }
+
+    @unfinished.append(bytes)
+  }
+
+  if @unfinished.is_empty() { return none }
+  Chunk { first_line: @unfinished.take(), bytes: [], rest_start: 0 }
+}
+
+fn Chunk.parse(self) -> List<Line> { scan.parse(@first_line) + scan.parse(@bytes[@rest_start..]) }
 
 fn skip_byte_order_mark(edit reader: io.Reader) {
   // Testing the first byte alone means that a short line at a terminal is answered at once.

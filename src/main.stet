@@ -4,9 +4,10 @@ import io
 import ./compare
 import ./input
 import ./output
-import ./scan { Line, not_a_number }
+import ./scan { Line }
 import ./snapper { Method, Snapper }
-import ./tones { Tolerance, max_reading }
+import ./tally { Tally }
+import ./tones { Tolerance }
 
 // Snaps measured access tones to the standard ones. Every frequency is a whole number of tenths of
 // a hertz, so 885 is 88.5 Hz.
@@ -42,25 +43,28 @@ fn write(bytes: [u8]) {
 // An invalid line gets a verdict like any other, and only fails the run once all are written.
 fn run_snap(options: Snap) {
   snapper = Snapper(options.method, options.tolerance)
-  var lines_done = 0, invalid_count = 0, first_invalid: Int? = none
-  input.each_batch(options.file?.path(), lines => {
-    write(output.render(snapper.snap_all(lines)))
+  counts = input.fold(
+    options.file?.path(),
+    Tally {},
+    lines => (output.render(snapper.snap_all(lines)), Tally(lines)),
+    (edit total, (text, batch)) => {
+      write(text)
+      total.add(batch)
+    },
+  )
 
-    invalid_count += lines.count(line => line == not_a_number)
-    if invalid_count > 0 and first_invalid is none {
-      first_invalid = lines.find(not_a_number).map(index => lines_done + index + 1)
-    }
-
-    lines_done += lines.size
-  })
-
-  if first_invalid is some(first) { fail Failure.invalid_lines(invalid_count, first) }
+  if counts.first_invalid is some(first) { fail Failure.invalid_lines(counts.invalid, first) }
 }
 
 fn run_compare(options: Compare) {
-  var lines = List<Line>()
-  input.each_batch(options.file?.path(), batch => lines.extend(batch))
-  readings = lines.count(line => line <= max_reading)
+  lines = input.fold(
+    options.file?.path(),
+    List<Line>(),
+    batch => batch,
+    (edit all, take batch) => all.append(batch),
+  )
+
+  readings = Tally(lines).readings
   if readings == 0 { fail Failure.no_readings }
 
   times = compare.measure(lines, options.tolerance)

@@ -39,6 +39,19 @@ test "invalid lines keep their places, and the run exits with 1" with scenarios 
   })
 }
 
+test "a file of several pieces keeps its order, whichever core finishes first" with scenarios {
+  with_tool(() => {
+    // These lines are longer than a piece, so the ones after them go to other cores.
+    zeros = "0".repeat(300_000)
+    write_file("large", "\u{feff}670\n{zeros}884\r\n\n{zeros}x\n1507\n{zeros}2540")
+    expect run_command("snap -t 10 large") == CommandResult {
+      exit_code: 1,
+      stdout: "670\n885\ninvalid\ninvalid\nambiguous\n2541\n",
+      stderr: "tonesnap: line 3 isn't a whole number of tenths of a hertz (invalid lines: 2)\n",
+    }
+  })
+}
+
 test "a wrong command line or a missing file exits with 2" with scenarios {
   with_tool(() => {
     expect run_command("snap -t 10 x")

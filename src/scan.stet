@@ -17,7 +17,7 @@ pub simd fn parse(text: [u8]) -> List<Line> {
 
   var lines = List<Line>(), count: Size = 0, at: Size = 0
   while at < text.size {
-    lines.grow_to(count + (text.size - at) / 4 + blocks.lane_count, 0)
+    lines.grow_to(count + min((text.size - at) / 4, most_at_once) + blocks.lane_count, 0)
     run_start = at
     at = blocks.parse_usual_lines(text, at, edit lines, edit count)
 
@@ -35,6 +35,7 @@ pub simd fn parse(text: [u8]) -> List<Line> {
   lines
 }
 
+const most_at_once = 1 << 16  // Without this, one huge line would get room for millions.
 const plain_stretch = 256
 const padding = ascii_set(" \t\r\u{c}")
 

@@ -26,8 +26,17 @@ for method in table search; do
   cmp expected out
 done
 
-cat scan | "$PROGRAM" snap -t 10 > out
-cmp expected out
+# The order mustn't depend on how many cores share the work, or on how the scan arrives.
+for cores in 1 2 8; do
+  STET_CORES=$cores "$PROGRAM" snap -t 10 < scan > out
+  cmp expected out
+  cat scan | STET_CORES=$cores "$PROGRAM" snap -t 10 > out
+  cmp expected out
+done
+
+# A reader that leaves early stops all the cores.
+{ "$PROGRAM" snap -t 10 scan || echo $? > code; } | head -n 1 > out
+echo 141 | cmp - code
 
 # Which method wins depends on the machine, so this only checks that both were really timed.
 "$PROGRAM" compare -t 10 scan > out
@@ -37,5 +46,8 @@ for method in table search; do
 done
 
 # A line of 50 MB is still one reading.
-{ head -c 50000000 /dev/zero | tr '\0' 0; printf '884\n670\n'; } | "$PROGRAM" snap -t 10 > out
+{ head -c 50000000 /dev/zero | tr '\0' 0; printf '884\n670\n'; } > long
+cat long | "$PROGRAM" snap -t 10 > out
+printf '885\n670\n' | cmp - out
+"$PROGRAM" snap -t 10 long > out
 printf '885\n670\n' | cmp - out

@@ -32,6 +32,23 @@ diff expected out
 } | expect_exit 0 "$PROGRAM" snap -t 10
 diff expected out
 
+# Each line is answered before the next is written, or this would wait until the timeout.
+mkfifo questions answers
+for cores in 1 4; do
+  for operand in - questions; do
+    STET_CORES=$cores timeout 20 "$PROGRAM" snap -t 10 "$operand" < questions > answers &
+    {
+      for reading in 884 1507 500 3001; do
+        echo "$reading" >&3
+        read -r verdict <&4
+        echo "$verdict"
+      done
+    } 3> questions 4< answers > out
+    wait $!
+    diff expected out
+  done
+done
+
 expect_exit 2 "$PROGRAM" snap -t 10 missing
 expect_text err 'no such file or folder'
 

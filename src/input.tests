@@ -1,0 +1,41 @@
+import system { FakeDisk }
+
+with Fs, Disk, FileInfo, FileControl = FakeDisk.new()
+
+fn file_with(text: Str) -> io.File {
+  io.save("scan", text)
+  io.open("scan")
+}
+
+// One part is longer than a piece's spare bytes, so that finishing its line takes another read.
+table Part  | text: Str {
+  digit     | "2"
+  reading   | "1514\n"
+  line_feed | "\n"
+  crlf      | "\r\n"
+  zeros     | "00000000000000000000"
+  mark      | "\u{feff}"
+}
+
+test "each line belongs to one piece, wherever the file is cut" (parts: List<Part>, cut: u8) {
+  text = parts.map(part => part.text).join("")
+  file = file_with(text)
+  step = 1 + Int(cut % 24)
+  var lines = List<Line>(), start: Size = 0
+  while start < text.size {
+    end = min(start + step, text.size)
+    lines.append(parse_piece(file, text.size, start, end))
+    start = end
+  }
+
+  expect lines == scan.parse(text.trim_prefix("\u{feff}"))
+}
+
+test "a file that has become shorter is an error" {
+  file = file_with("0".repeat(100))
+  expect parse_piece(file, 101, each(0, 90), 95) fails io.Error { reason: :busy, .. }
+}
+
+test "what's added to a file after it was opened isn't read" {
+  expect parse_piece(file_with("885\n1514\n"), 6, 0, 5) == [885, 15]
+}
