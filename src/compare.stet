@@ -1,31 +1,111 @@
 // Times the two methods on the lines of one scan.
+//
+// Each piece of a long scan is one round, which is timed as soon as it's parsed, just where `snap`
+// would judge it. A short scan gives too few rounds, so it's kept, and timed whole again and again.
 import extra/timing
 import ./scan { Line }
 import ./snapper { Snapper }
 import ./tones { Tolerance }
 
-// About as many lines as `snap` gets from one read. Timing a whole file in one call would mostly
-// measure the allocation of its verdicts.
+// About as many lines as `snap` gets from a pipe at once. Timing a whole file in one call would
+// mostly measure the allocation of its verdicts.
 const batch_size = 16_384
 
-// A call of `by_table` or `by_search` is one batch, and a call of `table_setup` builds the table.
+const fewest_rounds = 25
+
+pub type Methods { tolerance: Tolerance, by_table: Snapper, by_search: Snapper }
+
+pub fn Methods.new(tolerance: Tolerance) -> Methods {
+  Methods {
+    tolerance,
+    by_table: Snapper(:table, tolerance),
+    by_search: Snapper(:search, tolerance),
+  }
+}
+
+// The time that a line took by each method.
+pub type Round { table_ns: F64, search_ns: F64 }
+
+// This reads the clock itself, since `timing.run` takes ten times as long as a round to get ready.
+pub fn Methods.time_round(self, lines: [Line]) -> Round? {
+  if lines.is_empty() { return none }
+
+  // Each method goes first once, because the second finds more in the cache.
+  half = lines.size / 2
+  (table_first, search_second) = time_in_turn(@by_table, @by_search, lines[..half])
+  (search_first, table_second) = time_in_turn(@by_search, @by_table, lines[half..])
+  Round {
+    table_ns: F64(table_first + table_second) / F64(lines.size),
+    search_ns: F64(search_first + search_second) / F64(lines.size),
+  }
+}
+
+// Returns the nanoseconds that each took.
+fn time_in_turn(first: Snapper, second: Snapper, lines: [Line]) -> (Int, Int) {
+  start = FineClock.nanos()
+  first_verdicts = first.snap_all(lines)
+  middle = FineClock.nanos()
+  second_verdicts = second.snap_all(lines)
+  end = FineClock.nanos()
+
+  // Using the verdicts keeps the compiler from dropping the work.
+  if first_verdicts != second_verdicts { panic("the two methods give the same verdicts") }
+  (middle - start, end - middle)
+}
+
+// `lines` has the scan so far, until there are enough rounds to do without it.
+pub type Trial { rounds: List<Round> = [], lines: List<Line> = [] }
+
+pub fn Trial.new() -> Trial { Trial {} }
+
+pub fn Trial.add(edit self, lines: [Line], round: Round) {
+  @rounds.push(round)
+  if @rounds.size < fewest_rounds { @lines.extend(lines) } else { @lines = [] }
+}
+
+// A call of `table_setup` builds the table.
 pub type Times { by_table: timing.Case, by_search: timing.Case, table_setup: timing.Case }
 
-pub fn measure(lines: [Line], tolerance: Tolerance) -> Times {
+// At least one line has to have been added.
+pub fn Trial.finish(self, methods: Methods) -> Times {
+  (by_table, by_search) = if @rounds.size < fewest_rounds {
+    methods.time_repeatedly(@lines)
+  } else {
+    (
+      line_case("table", @rounds.map(round => round.table_ns)),
+      line_case("search", @rounds.map(round => round.search_ns)),
+    )
+  }
+
+  Times { by_table, by_search, table_setup: time_setup(methods.tolerance) }
+}
+
+fn line_case(name: Str, take samples_ns: List<F64>) -> timing.Case {
+  timing.Case { name, samples_ns, mean_input_size: 1.0, unit: "lines" }
+}
+
+fn Methods.time_repeatedly(self, lines: [Line]) -> (timing.Case, timing.Case) {
   require not lines.is_empty()
 
   batches = timing.inputs_with_size(lines.chunks(batch_size).list(), "lines", batch => batch.size)
+  options = timing.Options { rounds: fewest_rounds, time_per_case: 50ms }
+  report = timing.run(options, (edit bench) => {
+    bench.time("table", batches, batch => @by_table.snap_all(batch))
+    bench.time("search", batches, batch => @by_search.snap_all(batch))
+  })
+
+  [table_case, search_case] = report.cases else panic("two cases were timed")
+  (table_case, search_case)
+}
+
+fn time_setup(tolerance: Tolerance) -> timing.Case {
   tolerances = timing.inputs([tolerance])
-  by_table = Snapper(:table, tolerance)
-  by_search = Snapper(:search, tolerance)
-  report = timing.run(timing.Options { rounds: 25 }, (edit bench) => {
-    bench.time("table", batches, batch => by_table.snap_all(batch))
-    bench.time("search", batches, batch => by_search.snap_all(batch))
+  options = timing.Options { rounds: 7, time_per_case: 500us }
+  report = timing.run(options, (edit bench) => {
     bench.time("setup", tolerances, chosen => Snapper(:table, chosen))
   })
 
-  [table_case, search_case, setup_case] = report.cases else panic("three cases were timed")
-  Times { by_table: table_case, by_search: search_case, table_setup: setup_case }
+  report.get("setup") else panic("the setup was timed")
 }
 
 pub fn Times.summary(self) -> Text {

@@ -32,8 +32,34 @@ test "the summary names a winner only if there's a clear one" {
 }
 
 test "each time is filed under its own method" {
-  times = measure(List.filled(batch_size + 2, Line(885)), 10)
+  var trial = Trial()
+  for size in [batch_size, 2] {
+    trial.add(List.filled(size, Line(885)), Round { table_ns: 1.0, search_ns: 2.0 })
+  }
+
+  times = trial.finish(Methods(10))
   expect [times.by_table, times.by_search, times.table_setup].map(case => case.name)
     == ["table", "search", "setup"]
   expect times.by_table.mean_input_size == 8193.0 and times.by_search.mean_input_size == 8193.0
+}
+
+test "a long scan isn't kept, and its times are the medians of its rounds" {
+  var trial = Trial()
+  for n in 0..fewest_rounds {
+    trial.add([885], Round { table_ns: F64(n), search_ns: F64(3 * n) })
+  }
+
+  expect trial.lines.is_empty()
+
+  lines = trial.finish(Methods(10)).summary().lines().map(line => copy line)
+  expect lines[0].starts_with("table   12.00 ns") and lines[1].starts_with("search  36.00 ns")
+  expect lines[2] == "Once built, the table is 3.0 times as fast as the search."
+}
+
+test "a round credits each method with its own two turns" {
+  // The table takes 10 and then 30 ns, and the search takes 100 and then 300.
+  for now in [0, 10, 110, 1000, 1300, 1330] { FineClock.nanos.answer_next(now) }
+  expect Methods(10).time_round([885, 1507, 500, 3001])
+    == Round { table_ns: 10.0, search_ns: 100.0 }
+  expect Methods(10).time_round([]) is none
 }

@@ -13,10 +13,17 @@ const piece_size = 256 * 1024
 const most_cores_for_file = 8
 const most_cores_for_stream = 3
 
+// When the lines from a slow writer are passed on.
+pub table Pace   | fewest_bytes: Size {
+  at_once        | 0
+  in_full_pieces | 60 * 1024
+}
+
 // Passes all the lines of a file to `work`, a batch at a time and on any core, and then passes the
 // results to `add` in the file's order. With no path, it reads standard input.
 pub inline fn fold<S: Owned, R: Copy + Owned, E: Copy>(
   path: Path?,
+  pace: Pace,
   take initial: S,
   work: concurrent fn(take List<Line>) -> R,
   add: concurrent fn(edit S, take R) fails E | io.Error,
@@ -37,7 +44,7 @@ pub inline fn fold<S: Owned, R: Copy + Owned, E: Copy>(
       // A short file is done sooner than a thread can start.
       cores.at_most(if reader.size() is none { most_cores_for_stream } else { 1 })
       cores.fold_stream(
-        Stream(reader),
+        Stream(reader, pace),
         Stream.next,
         :in_order,
         initial,
@@ -100,19 +107,19 @@ fn parse_piece(file: io.File, size: Size, start: Size, end: Size) -> List<Line> 
 }
 
 // `unfinished` is the line that has only partly arrived.
-type Stream { reader: io.Reader, unfinished: List<u8> = [] }
+type Stream { reader: io.Reader, pace: Pace, unfinished: List<u8> = [] }
 
 // Whole lines. The first is kept apart, so that joining it to its start doesn't copy the rest.
 type Chunk { first_line: List<u8>, bytes: List<u8>, rest_start: Size }
 
-fn Stream.new(take reader: io.Reader) -> Stream {
-  var stream = Stream { reader }
+fn Stream.new(take reader: io.Reader, pace: Pace) -> Stream {
+  var stream = Stream { reader, pace }
   skip_byte_order_mark(edit stream.reader)
   stream
 }
 
-// Returns as soon as a line is complete, so that a slow writer gets each answer at once.
 fn Stream.next(edit self) -> Chunk? {
+  _ = @reader.fill(@pace.fewest_bytes)
   while @reader.next() is some(arrived) {
     var bytes = arrived
     if bytes.find_last('\n') is some(last_feed) {

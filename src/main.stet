@@ -4,7 +4,6 @@ import io
 import ./compare
 import ./input
 import ./output
-import ./scan { Line }
 import ./snapper { Method, Snapper }
 import ./tally { Tally }
 import ./tones { Tolerance }
@@ -45,6 +44,7 @@ fn run_snap(options: Snap) {
   snapper = Snapper(options.method, options.tolerance)
   counts = input.fold(
     options.file?.path(),
+    :at_once,
     Tally {},
     lines => (output.render(snapper.snap_all(lines)), Tally(lines)),
     (edit total, (text, batch)) => {
@@ -57,18 +57,22 @@ fn run_snap(options: Snap) {
 }
 
 fn run_compare(options: Compare) {
-  lines = input.fold(
+  methods = compare.Methods(options.tolerance)
+  (trial, counts) = input.fold(
     options.file?.path(),
-    List<Line>(),
-    batch => batch,
-    (edit all, take batch) => all.append(batch),
+    :in_full_pieces,
+    (compare.Trial(), Tally {}),
+    lines => (methods.time_round(lines), Tally(lines), lines),
+    (edit total, (timed, batch, lines)) => {
+      if timed is some(round) { total.0.add(lines, round) }
+      total.1.add(batch)
+    },
   )
 
-  readings = Tally(lines).readings
-  if readings == 0 { fail Failure.no_readings }
+  if counts.readings == 0 { fail Failure.no_readings }
 
-  times = compare.measure(lines, options.tolerance)
-  write("lines: {lines.size.with_commas()}, readings in range: {readings.with_commas()}\n")
+  times = trial.finish(methods)
+  write("lines: {counts.lines.with_commas()}, readings in range: {counts.readings.with_commas()}\n")
   write("{times.summary()}\n")
 }
 

@@ -39,11 +39,19 @@ done
 echo 141 | cmp - code
 
 # Which method wins depends on the machine, so this only checks that both were really timed.
+expect_times() {
+  grep -qF "lines: $1, readings in range: " out
+  for method in table search; do
+    awk -v method="$method" '$1 == method && $2 > 0 { found = 1 } END { exit !found }' out
+  done
+}
+
 "$PROGRAM" compare -t 10 scan > out
-grep -qF "lines: 5,000,000, readings in range: " out
-for method in table search; do
-  awk -v method="$method" '$1 == method && $2 > 0 { found = 1 } END { exit !found }' out
-done
+expect_times 5,000,000
+cat scan | "$PROGRAM" compare -t 10 > out
+expect_times 5,000,000
+head -n 100000 scan | "$PROGRAM" compare -t 10 > out
+expect_times 100,000
 
 # A line of 50 MB is still one reading.
 { head -c 50000000 /dev/zero | tr '\0' 0; printf '884\n670\n'; } > long
