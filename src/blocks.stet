@@ -24,7 +24,7 @@ pub inline fn parse_usual_lines(
 
   if start < 4 { return start }  // A lane also reads the word before its own.
 
-  var at = start, previous = Kinds { digits: 0, feeds: 1 << 63, returns: 0 }
+  var at = start, previous = Kinds { digits: 0, feeds: 1 << 63, endings: 0 }
   while at + block_size < text.size and count + lane_count <= lines.size {
     kinds = Kinds(text, at)
     kept = store_numbers(text, at, edit lines[count..count + lane_count])
@@ -47,8 +47,8 @@ pub inline fn parse_usual_lines(
   at
 }
 
-// Has a bit for each byte of a block. `returns` has only the CRs that are followed by an LF.
-type Kinds { digits: u64, feeds: u64, returns: u64 }
+// Has a bit for each byte of a block. `endings` has the LFs, and each CR that's followed by one.
+type Kinds { digits: u64, feeds: u64, endings: u64 }
 
 inline fn Kinds.new(text: [u8], at: Size) -> Kinds {
   require at + block_size < text.size
@@ -56,7 +56,9 @@ inline fn Kinds.new(text: [u8], at: Size) -> Kinds {
   Kinds {
     digits: masks.bitmask_x64(k => text[at + k] -% '0' < 10),
     feeds: masks.bitmask_x64(k => text[at + k] == '\n'),
-    returns: masks.bitmask_x64(k => (text[at + k] == '\r') & (text[at + k + 1] == '\n')),
+    endings: masks.bitmask_x64(
+      k => (if text[at + k] == '\r' { text[at + k + 1] } else { text[at + k] }) == '\n'
+    ),
   }
 }
 
@@ -69,11 +71,10 @@ inline fn after(marks: u64, previous_marks: u64, distance: Int) -> u64 {
 
 // Marks the bytes that show their line to be unusual.
 inline fn Kinds.faults(self, previous: Kinds) -> u64 {
-  first_three = after(@feeds, previous.feeds, 1)
-    | after(@feeds, previous.feeds, 2)
-    | after(@feeds, previous.feeds, 3)
+  // Up to the first fault, LFs are at least four bytes apart, so the products have no carries.
+  first_three = (@feeds *% 0b1110) | (((previous.feeds >> 61) * 0b111) >> 2)
   fifth_digits = after(@feeds, previous.feeds, 5) & after(@digits, previous.digits, 1) & @digits
-  ~(@digits | @feeds | @returns) | (first_three & ~@digits) | fifth_digits
+  (~@digits & (first_three | ~@endings)) | fifth_digits
 }
 
 // Marks the first byte after each number.
