@@ -7,11 +7,11 @@ import ./scan { Line }
 const byte_order_mark: [u8; 3] = [0xef, 0xbb, 0xbf]
 
 // A piece of this size stays in a core's cache, along with all that's made from it.
-const piece_size = 256 * 1024
+const piece_size = 192 * 1024
 
 // Only one core at a time can write, or read from a pipe, so more than these would only wait.
 const most_cores_for_file = 8
-const most_cores_for_stream = 3
+const most_cores_for_stream = 2
 
 // When the lines from a slow writer are passed on.
 pub table Pace   | fewest_bytes: Size {
