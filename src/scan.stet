@@ -37,13 +37,14 @@ pub simd fn parse(text: [u8]) -> List<Line> {
 
 const most_at_once = 1 << 16  // Without this, one huge line would get room for millions.
 const plain_stretch = 256
-const padding = ascii_set(" \t\r\u{c}")
+
+inline fn is_padding(byte: u8) -> Bool { byte is ' ' | '\t' | '\r' | 0x0c }
 
 // Parses the line that starts at `at`, whatever it holds, and moves `at` to the next.
 inline fn parse_next(text: [u8], edit at: Size) -> Line {
   require at < text.size
 
-  while at < text.size and padding.has(text[at]) { at += 1 }
+  while at < text.size and is_padding(text[at]) { at += 1 }
 
   digits_start = at
   var number: Line = 0
@@ -53,9 +54,10 @@ inline fn parse_next(text: [u8], edit at: Size) -> Line {
   }
 
   if at == digits_start { number = not_a_number }
-  while at < text.size and text[at] != '\n' {
-    if not padding.has(text[at]) { number = not_a_number }
-    at += 1
+  while at < text.size and is_padding(text[at]) { at += 1 }
+  if at < text.size and text[at] != '\n' {
+    number = not_a_number
+    at += text[at..].find_or_end('\n')
   }
 
   at = min(at + 1, text.size)
