@@ -40,17 +40,21 @@ const lane_count = 64
 
 // Gives the same verdicts as `judge`, but searches for many lines at once, one in each lane.
 pub simd fn judge_all(lines: [Line], tolerance: Tolerance) -> List<Verdict> {
-  tested claim result.size == lines.size
-  tested claim every i, line in lines { result[i] == judge(line, tolerance) }
-
-  // This fits a lane, and is already enough to reach every tone from any reading.
-  reach = Reading(min(tolerance, max_reading))
+  claim result.size == lines.size
+  claim every i, line in lines { result[i] == judge(line, tolerance) }
 
   var verdicts = List.filled(lines.size, Verdict(0)), at: Size = 0
   while at + lane_count <= lines.size {
+    invariant every i in 0..at { verdicts[i] == judge(lines[i], tolerance) }
+
     var row = [Line(0); lane_count]
     for k in 0..lane_count { row[k] = lines[at + k] }
-    for k in 0..lane_count { verdicts[at + k] = judge_in_lane(row[k], reach) }
+    for k in 0..lane_count {
+      invariant every i in 0..at + k { verdicts[i] == judge(lines[i], tolerance) }
+
+      verdicts[at + k] = judge_in_lane(row[k], tolerance)
+    }
+
     at += lane_count
   }
 
@@ -59,27 +63,46 @@ pub simd fn judge_all(lines: [Line], tolerance: Tolerance) -> List<Verdict> {
 }
 
 // The same binary search as `snap`, with no branches.
-inline fn judge_in_lane(line: Line, reach: Reading) -> Verdict {
-  low = Split(max(line, reach) - reach)
-  high = Split(min(line + reach, max_reading))
+inline fn judge_in_lane(line: Line, tolerance: Tolerance) -> Verdict {
+  claim result == judge(line, tolerance)
 
-  var first: u8 = 0
-  if coarse_tones[31] < low.coarse { first = 32 }
-  if coarse_tones[first + 15] < low.coarse { first += 16 }
-  if coarse_tones[first + 7] < low.coarse { first += 8 }
-  if coarse_tones[first + 3] < low.coarse { first += 4 }
-  if coarse_tones[first + 1] < low.coarse { first += 2 }
-  if coarse_tones[first] < low.coarse { first += 1 }
-
-  // No two tones have the same coarse part, so the search stopped at most one place short.
-  if tone_at(first).is_below(low) { first += 1 }
+  // This fits a lane, and is already enough to reach every tone from any reading.
+  reach = Reading(min(tolerance, max_reading))
+  first = count_below(Line(max(line, reach) - reach))
+  high = Reading(min(line + reach, max_reading))
 
   var verdict = first
-  if high.is_below(tone_at(first)) { verdict = unmatched }
-  if not high.is_below(tone_at(first + 1)) { verdict = ambiguous }
+  if is_above(first, high) { verdict = unmatched }
+  if not is_above(first + 1, high) { verdict = ambiguous }
   if line == too_high { verdict = out_of_range }
   if line > too_high { verdict = invalid }
   Verdict(verdict)
+}
+
+// Returns how many tones are below this frequency.
+inline fn count_below(frequency: Line) -> u8 {
+  claim result <= tone_count
+  claim every tone in 0..tone_count { (standard[tone] < frequency) == (tone < result) }
+
+  low = Split(frequency)
+  var count: u8 = 0
+  if coarse_tones[31] < low.coarse { count = 32 }
+  if coarse_tones[count + 15] < low.coarse { count += 16 }
+  if coarse_tones[count + 7] < low.coarse { count += 8 }
+  if coarse_tones[count + 3] < low.coarse { count += 4 }
+  if coarse_tones[count + 1] < low.coarse { count += 2 }
+  if coarse_tones[count] < low.coarse { count += 1 }
+
+  // No two tones have the same coarse part, so the search stopped at most one place short.
+  if tone_at(count).is_below(low) { count += 1 }
+  count
+}
+
+inline fn is_above(position: u8, frequency: Reading) -> Bool {
+  require position < 64
+  claim result == (position >= tone_count or standard[position] > frequency)
+
+  Split(frequency).is_below(tone_at(position))
 }
 
 // A frequency as two bytes, since one shuffle can read a table of 64 bytes for every lane.
