@@ -1,17 +1,15 @@
 // The format of the output: one verdict on each line.
-import arrays
+
 import ./tones { Verdict, invalid, standard }
 
 const slot_size = 16
 
-// Each verdict's line, padded so that every line can be copied by the same one instruction.
-const slots: [[u8; slot_size]; invalid + 1] =
-  arrays.filled_by(verdict => slot_for(Verdict(verdict)))
-
-const line_sizes: [LineSize; invalid + 1] =
-  arrays.filled_by(verdict => LineSize(u8(label(Verdict(verdict)).size + 1)))
-
 type LineSize = u8 where it <= slot_size
+
+// Each verdict's line, padded so that every line can be copied by the same one instruction.
+type Slots { bytes: [[u8; slot_size]; invalid + 1], sizes: [LineSize; invalid + 1] }
+
+const slots: Slots = make_slots()
 
 // Room is made for this many lines at a time, since room for the longest possible output would
 // take three times as long to clear as a usual one.
@@ -39,8 +37,8 @@ simd fn write_lines(verdicts: [Verdict], edit text: [u8]) -> Size {
   for i, verdict in verdicts {
     invariant size <= i * slot_size
 
-    text[size..size + slot_size].copy_from(slots[verdict])
-    size += line_sizes[verdict]
+    text[size..size + slot_size].copy_from(slots.bytes[verdict])
+    size += slots.sizes[verdict]
   }
 
   size
@@ -62,7 +60,13 @@ fn label(verdict: Verdict) -> Text {
   }
 }
 
-fn slot_for(verdict: Verdict) -> [u8; slot_size] {
-  line = "{label(verdict)}\n"
-  arrays.filled_by(at => line.get(at) else 0)
+fn make_slots() -> Slots {
+  var made = Slots { bytes: [[0; slot_size]; invalid + 1], sizes: [0; invalid + 1] }
+  for verdict in 0..=invalid {
+    line = "{label(Verdict(verdict))}\n"
+    made.bytes[verdict][..line.size].copy_from(line.bytes)
+    made.sizes[verdict] = LineSize(u8(line.size))
+  }
+
+  made
 }

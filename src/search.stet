@@ -1,7 +1,6 @@
 // Snaps readings by a binary search of the sorted tones.
 must not panic
 
-import arrays
 import ./scan { Line, too_high }
 import ./tones {
   Reading, Tolerance, Verdict, ambiguous, invalid, is_near, is_right, max_reading, out_of_range,
@@ -118,12 +117,15 @@ inline fn Split.is_below(self, other: Split) -> Bool {
   (@coarse < other.coarse) | ((@coarse == other.coarse) & (@fine < other.fine))
 }
 
-// After the real tones come some that no reading can reach.
-const padded_tones: [Split; 64] =
-  arrays.filled_by(position => Split(standard.get(position) else 4095))
+const coarse_tones: [u8; 64] = tone_column(tone => tone.coarse)
+const fine_tones: [u8; 64] = tone_column(tone => tone.fine)
 
-const coarse_tones = arrays.map(padded_tones, tone => tone.coarse)
-const fine_tones = arrays.map(padded_tones, tone => tone.fine)
+// After the real tones come some that no reading can reach.
+fn tone_column(part: fn(Split) -> u8) -> [u8; 64] {
+  var column = [part(Split(4095)); 64]
+  for position, tone in standard { column[position] = part(Split(tone)) }
+  column
+}
 
 inline fn tone_at(position: u8) -> Split {
   require position < 64
