@@ -1,6 +1,13 @@
-import system { FakeDisk }
+import system { FakeDisk, FakeStdin }
 
-with Fs, Disk, FileInfo, FileControl = FakeDisk.new()
+with Fs, Disk, FileInfo, FileControl = FakeDisk.new(), Stdin = slow_writer()
+
+fn slow_writer() -> FakeStdin {
+  var stdin = FakeStdin.new("885\n15")
+  stdin.after(1s, "14\n67")
+  stdin.after(2s, "0")
+  stdin
+}
 
 fn file_with(text: Str) -> io.File {
   io.save("scan", text)
@@ -38,4 +45,16 @@ test "a file that has become shorter is an error" {
 
 test "what's added to a file after it was opened isn't read" {
   expect parse_piece(file_with("885\n1514\n"), 6, 0, 5) == [885, 15]
+}
+
+fn batches_from_stdin(pace: Pace) -> List<List<Line>> {
+  fold(none, pace, List<List<Line>>(), lines => lines, (edit all, take lines) => all.push(lines))
+}
+
+test "a slow writer's lines can be passed on as each is finished" {
+  expect batches_from_stdin(:at_once) == [[885], [1514], [670]]
+}
+
+test "a slow writer's lines can be gathered, so that there are enough to time" {
+  expect batches_from_stdin(:in_full_pieces) == [[885, 1514], [670]]
 }

@@ -14,12 +14,13 @@ const slots: Slots = make_slots()
 // Room is made for this many lines at a time, since room for the longest possible output would
 // take three times as long to clear as a usual one.
 const group_size = 512
+const usual_line_size = 6
 
 pub fn render(verdicts: [Verdict]) -> List<u8> {
   tested claim same as plain_render
 
   var text = List<u8>(), size: Size = 0
-  text.reserve(6 * verdicts.size + slot_size * min(verdicts.size, group_size))
+  text.reserve(usual_line_size * verdicts.size + slot_size * min(verdicts.size, group_size))
   for group in verdicts.chunks(group_size) {
     text.grow_to(size + group.size * slot_size, 0)
     size += write_lines(group, edit text[size..])
