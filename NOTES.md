@@ -19,4 +19,6 @@
 - Whitespace around a reading, and leading zeros, are ignored.
 - A blank line or a number with a sign is `invalid`. No line is skipped, so line N of the output is always about line N of the input.
 - After invalid lines, `snap` names the first and counts them all on standard error.
+- `snap` answers each line from a terminal or a pipe without waiting for the next.
+- A file is read up to the size that it had when it was opened. If it becomes shorter, the run fails.
 - `compare` times every line of the scan, including any that are invalid or out of range.
