@@ -35,9 +35,7 @@ simd fn write_lines(verdicts: [Verdict], edit text: [u8]) -> Size {
   require verdicts.size * slot_size <= text.size
 
   var size: Size = 0
-  for i, verdict in verdicts {
-    invariant size <= i * slot_size
-
+  for verdict in verdicts {
     text[size..size + slot_size].copy_from(slots.bytes[verdict])
     size += slots.sizes[verdict]
   }

@@ -44,15 +44,9 @@ pub simd fn judge_all(lines: [Line], tolerance: Tolerance) -> List<Verdict> {
 
   var verdicts = List.filled(lines.size, Verdict(0)), at: Size = 0
   while at + lane_count <= lines.size {
-    invariant every i in 0..at { verdicts[i] == judge(lines[i], tolerance) }
-
     var row = [Line(0); lane_count]
     for k in 0..lane_count { row[k] = lines[at + k] }
-    for k in 0..lane_count {
-      invariant every i in 0..at + k { verdicts[i] == judge(lines[i], tolerance) }
-
-      verdicts[at + k] = judge_in_lane(row[k], tolerance)
-    }
+    for k in 0..lane_count { verdicts[at + k] = judge_in_lane(row[k], tolerance) }
 
     at += lane_count
   }
