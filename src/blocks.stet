@@ -125,7 +125,7 @@ inline fn number_ending_in(word: u32, before: u32) -> Line {
 
   // The first product joins the digits into two pairs, and the second joins the pairs.
   pairs = ((digits *% (10 << 8 | 1)) >> 8) & 0x00ff_00ff
-  Line(min((pairs *% (100 << 16 | 1)) >> 16, too_high))
+  Line(min((pairs *% (100 << 16 | 1)) >> 16, u32(too_high)))
 }
 
 // For each byte, the positions of the bits that are set in it, and then zeros.

@@ -1,5 +1,5 @@
 fn expect_agreement(tolerance: Tolerance) {
-  lines = List.filled_by(not_a_number + 1, line => Line(line))
+  lines = List.filled_by(line_value_count, line => Line(line))
   expect Table(tolerance).judge_all(lines) == search.judge_all(lines, tolerance)
 }
 

@@ -1,13 +1,13 @@
 // The format of the output: one verdict on each line.
 
-import ./tones { Verdict, invalid, standard }
+import ./tones { Verdict, verdict_count }
 
 const slot_size = 16
 
 type LineSize = u8 where it <= slot_size
 
 // Each verdict's line, padded so that every line can be copied by the same one instruction.
-type Slots { bytes: [[u8; slot_size]; invalid + 1], sizes: [LineSize; invalid + 1] }
+type Slots { bytes: [[u8; slot_size]; verdict_count], sizes: [LineSize; verdict_count] }
 
 const slots: Slots = make_slots()
 
@@ -36,8 +36,8 @@ simd fn write_lines(verdicts: [Verdict], edit text: [u8]) -> Size {
 
   var size: Size = 0
   for verdict in verdicts {
-    text[size..size + slot_size].copy_from(slots.bytes[verdict])
-    size += slots.sizes[verdict]
+    text[size..size + slot_size].copy_from(slots.bytes[Int(verdict)])
+    size += slots.sizes[Int(verdict)]
   }
 
   size
@@ -50,18 +50,18 @@ fn plain_render(verdicts: [Verdict]) -> List<u8> {
 }
 
 fn label(verdict: Verdict) -> Text {
+  if verdict.tone() is some(tone) { return "{tone}" }
   match verdict {
     tones.ambiguous => "ambiguous"
     tones.unmatched => "unmatched"
     tones.out_of_range => "out-of-range"
-    tones.invalid => "invalid"
-    else => "{standard[verdict]}"
+    else => "invalid"
   }
 }
 
 fn make_slots() -> Slots {
-  var made = Slots { bytes: [[0; slot_size]; invalid + 1], sizes: [0; invalid + 1] }
-  for verdict in 0..=invalid {
+  var made = Slots { bytes: [[0; slot_size]; verdict_count], sizes: [0; verdict_count] }
+  for verdict in 0..verdict_count {
     line = "{label(Verdict(verdict))}\n"
     made.bytes[verdict][..line.size].copy_from(line.bytes)
     made.sizes[verdict] = LineSize(u8(line.size))

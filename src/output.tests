@@ -1,5 +1,5 @@
 test "any verdict can follow any other" {
-  verdicts = List.filled_by(invalid + 1, verdict => Verdict(verdict))
+  verdicts = List.filled_by(verdict_count, verdict => Verdict(verdict))
   for first in verdicts {
     for second in verdicts {
       expect render([first, second]) == plain_render([first, second])
@@ -14,8 +14,7 @@ test "the first and last tones, and no verdicts at all" {
 
 test "a batch of several groups, even if every line is the longest" {
   count = each(group_size - 1, group_size, 3 * group_size + 1)
-  mixed = List.filled_by(count, n => Verdict(n * 7 % (invalid + 1)))
+  mixed = List.filled_by(count, n => Verdict(n * 7 % verdict_count))
   expect render(mixed) == plain_render(mixed)
-  expect render(List.filled(count, Verdict(tones.out_of_range)))
-    == "out-of-range\n".repeat(count).bytes
+  expect render(List.filled(count, tones.out_of_range)) == "out-of-range\n".repeat(count).bytes
 }

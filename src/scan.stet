@@ -2,14 +2,20 @@
 must not panic
 
 import ./blocks
-import ./tones { max_reading }
+import ./tones { Reading, max_reading }
 
 // What a line holds: a Reading, or one of the two codes below. Like a Verdict, it's a number so
-// that it can index a table and fill a vector's lane.
-pub type Line = u16 where it <= not_a_number
+// that it can index a table and fill a vector's lane, and distinct so that a code can't be taken
+// for a reading by mistake.
+pub type Line = distinct u16 where it < line_value_count
 
-pub const too_high = max_reading + 1
-pub const not_a_number = max_reading + 2
+pub const line_value_count = max_reading + 3
+
+pub const too_high = Line(max_reading + 1)
+pub const not_a_number = Line(max_reading + 2)
+
+// Returns none for a code.
+pub inline fn Line.reading(self) -> Reading? { Reading.of(u16(self)) }
 
 // Returns what each line of the text holds. The last line doesn't need a line feed.
 pub simd fn parse(text: [u8]) -> List<Line> {
@@ -49,7 +55,7 @@ inline fn parse_next(text: [u8], edit at: Size) -> Line {
   digits_start = at
   var number: Line = 0
   while at < text.size and text[at].is_digit() {
-    number = min(10 * number + (text[at] - '0'), too_high)
+    number = Line(min(10 * u16(number) + (text[at] - '0'), u16(too_high)))
     at += 1
   }
 
@@ -77,5 +83,5 @@ fn plain_parse(text: [u8]) -> List<Line> {
 
 fn parse_line(line: [u8]) -> Line {
   number = line.trim().parse_size_clamped() else return not_a_number
-  Line(min(number, too_high))
+  Line(min(number, Int(too_high)))
 }

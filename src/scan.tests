@@ -32,7 +32,7 @@ test "the fast parser reads every short number, with either ending" {
   lines = parse(text)[20..]
   expect lines.size == 10_021
   for number in 0..=10_000 {
-    expect lines[number] == if number <= 3000 { number } else { too_high }
+    expect lines[number] == if number <= 3000 { Line(number) } else { too_high }
   }
 }
 

@@ -11,7 +11,7 @@ pub fn snap(reading: Reading, tolerance: Tolerance) -> Verdict {
   claim is_right(result, reading, tolerance)
 
   // Nobody is given a tone that's too far from what they measured, or a guess between two tones.
-  claim if result < tone_count { (Int(standard[result]) - reading).abs() <= tolerance }
+  claim if result.tone() is some(tone) { (Int(tone) - reading).abs() <= tolerance }
   claim every a in 0..tone_count, b in 0..tone_count {
     if a != b and is_near(a, reading, tolerance) and is_near(b, reading, tolerance) {
       result == ambiguous
@@ -31,7 +31,7 @@ fn is_reached(position: Size, reading: Reading, tolerance: Tolerance) -> Bool {
 }
 
 pub fn judge(line: Line, tolerance: Tolerance) -> Verdict {
-  if line <= max_reading { return snap(Reading(line), tolerance) }
+  if line.reading() is some(reading) { return snap(reading, tolerance) }
   if line == too_high { out_of_range } else { invalid }
 }
 
@@ -61,19 +61,20 @@ inline fn judge_in_lane(line: Line, tolerance: Tolerance) -> Verdict {
 
   // This fits a lane, and is already enough to reach every tone from any reading.
   reach = Reading(min(tolerance, max_reading))
-  first = count_below(Line(max(line, reach) - reach))
-  high = Reading(min(line + reach, max_reading))
+  first = count_below(max(u16(line), reach) - reach)
+  high = Reading(min(u16(line) + reach, max_reading))
 
   var verdict = first
-  if is_above(first, high) { verdict = unmatched }
-  if not is_above(first + 1, high) { verdict = ambiguous }
-  if line == too_high { verdict = out_of_range }
-  if line > too_high { verdict = invalid }
+  if is_above(first, high) { verdict = u8(unmatched) }
+  if not is_above(first + 1, high) { verdict = u8(ambiguous) }
+  if line == too_high { verdict = u8(out_of_range) }
+  if line > too_high { verdict = u8(invalid) }
   Verdict(verdict)
 }
 
 // Returns how many tones are below this frequency.
-inline fn count_below(frequency: Line) -> u8 {
+inline fn count_below(frequency: u16) -> u8 {
+  require frequency < 4095
   claim result <= tone_count
   claim every tone in 0..tone_count { (standard[tone] < frequency) == (tone < result) }
 

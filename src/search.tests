@@ -3,7 +3,7 @@ import ./model
 fn shown(reading: Reading, tolerance: Tolerance) -> Text {
   verdict = snap(reading, tolerance)
   if verdict == ambiguous { return "ambiguous" }
-  if verdict == unmatched { "unmatched" } else { "{standard[verdict]}" }
+  if verdict == unmatched { "unmatched" } else { "{standard[Int(verdict)]}" }
 }
 
 test "the tolerance includes its edges" {
@@ -28,7 +28,7 @@ test "every reading gets the model's verdict" {
 
 test "searching in lanes gives every line the plain search's verdict" {
   // The extra lines keep the last real ones out of the plain loop at the end.
-  lines = List.filled_by(scan.not_a_number + lane_count, n => Line(n % (scan.not_a_number + 1)))
+  lines = List.filled_by(scan.line_value_count + lane_count, n => Line(n % scan.line_value_count))
   tolerance = each(0, 1, 6, 7, 10, 12, 38, 43, 670, 2330, 2999, 3000, 65_536, Int.max_value())
   expect judge_all(lines, tolerance) == lines.map(line => judge(line, tolerance))
 }

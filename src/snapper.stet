@@ -4,7 +4,7 @@ must not panic
 import ./lookup
 import ./scan { Line, too_high }
 import ./search
-import ./tones { Tolerance, Verdict, invalid, is_right, max_reading, out_of_range }
+import ./tones { Tolerance, Verdict, invalid, is_right, out_of_range }
 
 pub type Method = table | search
 
@@ -31,8 +31,8 @@ pub fn Snapper.snap_all(self, lines: [Line]) -> List<Verdict> {
   // There's one verdict for each line, in order, and it's the right one.
   claim result.size == lines.size
   claim every i, line in lines {
-    if line <= max_reading {
-      is_right(result[i], line, @tolerance())
+    if line.reading() is some(reading) {
+      is_right(result[i], reading, @tolerance())
     } else {
       result[i] == if line == too_high { out_of_range } else { invalid }
     }

@@ -1,6 +1,5 @@
 // Counts a scan's lines, a batch at a time.
 import ./scan { Line, not_a_number }
-import ./tones { max_reading }
 
 // `first_invalid` is a line's number, counting from 1.
 pub data Tally { lines: Int = 0, readings: Int = 0, invalid: Int = 0, first_invalid: Int? = none }
@@ -8,9 +7,9 @@ pub data Tally { lines: Int = 0, readings: Int = 0, invalid: Int = 0, first_inva
 pub simd fn Tally.new(lines: [Line]) -> Tally {
   Tally {
     lines: lines.size,
-    readings: lines.count(line => line <= max_reading),
+    readings: lines.count(line => line.reading() is not none),
     invalid: lines.count(line => line == not_a_number),
-    first_invalid: lines.find_unit(not_a_number).map(index => index + 1),
+    first_invalid: lines.find(not_a_number).map(index => index + 1),
   }
 }
 

@@ -20,13 +20,21 @@ pub const standard: [u16; tone_count] = [
 ]
 
 // The position in `standard` of the tone that a line is snapped to, or one of the four codes below.
-// It's a number and not a variant, so that it can index a table and fill a vector's lane.
-pub type Verdict = u8 where it <= invalid
+// It's a number and not a variant, so that it can index a table and fill a vector's lane. It's
+// distinct so that it can't be taken for a position or a frequency by mistake.
+pub type Verdict = distinct u8 where it < verdict_count
 
-pub const ambiguous = tone_count         // The reading is within tolerance of two or more tones.
-pub const unmatched = tone_count + 1     // The reading is within tolerance of none.
-pub const out_of_range = tone_count + 2  // The line is a number above max_reading.
-pub const invalid = tone_count + 3       // The line isn't a number.
+pub const verdict_count = tone_count + 4
+
+pub const ambiguous = Verdict(tone_count)         // Two or more tones are within tolerance.
+pub const unmatched = Verdict(tone_count + 1)     // None is.
+pub const out_of_range = Verdict(tone_count + 2)  // The line is a number above max_reading.
+pub const invalid = Verdict(tone_count + 3)       // The line isn't a number.
+
+// Returns the frequency that the line is snapped to, or none for a code.
+pub fn Verdict.tone(self) -> u16? {
+  if Int(self) < tone_count { standard[Int(self)] } else { none }
+}
 
 pub spec fn is_near(tone: Int, reading: Int, tolerance: Int) -> Bool {
   0 <= tone < tone_count and reading - tolerance <= standard[tone] <= reading + tolerance
@@ -34,8 +42,8 @@ pub spec fn is_near(tone: Int, reading: Int, tolerance: Int) -> Bool {
 
 // Whether this is the verdict that a reading should get. Both methods are proved against this.
 pub spec fn is_right(verdict: Verdict, reading: Int, tolerance: Int) -> Bool {
-  if verdict < tone_count {
-    every tone in 0..tone_count { is_near(tone, reading, tolerance) == (tone == verdict) }
+  if Int(verdict) < tone_count {
+    every tone in 0..tone_count { is_near(tone, reading, tolerance) == (tone == Int(verdict)) }
   } else if verdict == ambiguous {
     any low in 0..tone_count {
       any high in low + 1..tone_count {
