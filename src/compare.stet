@@ -4,7 +4,7 @@
 // would judge it. A short scan gives too few rounds, so it's kept, and timed whole again and again.
 import extra/timing
 import ./scan { Line }
-import ./snapper { Snapper }
+import ./snapper { Method, Snapper }
 import ./tones { Tolerance }
 
 // About as many lines as `snap` gets from a pipe at once. Timing a whole file in one call would
@@ -14,6 +14,8 @@ const batch_size = 16_384
 const fewest_rounds = 25
 
 pub type Methods { tolerance: Tolerance, by_table: Snapper, by_search: Snapper }
+  claim @by_table.method() is :table and @by_table.tolerance() == @tolerance
+  claim @by_search.method() is :search and @by_search.tolerance() == @tolerance
 
 pub fn Methods.new(tolerance: Tolerance) -> Methods {
   Methods {
@@ -28,6 +30,15 @@ pub type Round { table_ns: F64, search_ns: F64 }
 
 // This reads the clock itself, since `timing.run` takes ten times as long as a round to get ready.
 pub fn Methods.time_round(self, lines: [Line]) -> Round? {
+  // The table runs just after the first and the fifth reading of the clock, and the search just
+  // after the second and the fourth. A test shows that those are the times that each is given.
+  claim before Snapper.snap_all(running, _) {
+    match running.method() {
+      :table => FineClock.nanos.calls.size is 1 | 5
+      :search => FineClock.nanos.calls.size is 2 | 4
+    }
+  }
+
   if lines.is_empty() { return none }
 
   // Each method goes first once, because the second finds more in the cache.
@@ -90,12 +101,17 @@ fn Methods.time_repeatedly(self, lines: [Line]) -> (timing.Case, timing.Case) {
   batches = timing.inputs_with_size(lines.chunks(batch_size).list(), "lines", batch => batch.size)
   options = timing.Options { rounds: fewest_rounds, time_per_case: 50ms }
   report = timing.run(options, (edit bench) => {
-    bench.time("table", batches, batch => @by_table.snap_all(batch))
-    bench.time("search", batches, batch => @by_search.snap_all(batch))
+    // A case takes its name from what it runs, so the names can't be swapped.
+    for timed in [@by_table, @by_search] {
+      bench.time(timed.method().name, batches, batch => timed.snap_all(batch))
+    }
   })
 
-  [table_case, search_case] = report.cases else panic("two cases were timed")
-  (table_case, search_case)
+  (case_for(report, :table), case_for(report, :search))
+}
+
+fn case_for(report: timing.Report, method: Method) -> timing.Case {
+  report.get(method.name) else panic("both methods were timed")
 }
 
 fn time_setup(tolerance: Tolerance) -> timing.Case {

@@ -22,6 +22,7 @@ pub fn Table.new(tolerance: Tolerance) -> Table {
 pub fn Table.judge_all(self, lines: [Line]) -> List<Verdict> {
   claim result.size == lines.size
   claim every i, line in lines { result[i] == search.judge(line, @tolerance) }
+  claim search.snap never called  // Or `compare` would time the search under both names.
 
   // Going by eights lets the compiler unroll the inner loop, which is then twice as fast.
   var verdicts = List.filled(lines.size, Verdict(0)), at: Size = 0

@@ -41,6 +41,10 @@ fn write(bytes: [u8]) {
 
 // An invalid line gets a verdict like any other, and only fails the run once all are written.
 fn run_snap(options: Snap) {
+  claim before Snapper.snap_all(running, _) {
+    running.method() == options.method and running.tolerance() == options.tolerance
+  }
+
   snapper = Snapper(options.method, options.tolerance)
   counts = input.fold(
     options.file?.path(),

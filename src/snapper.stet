@@ -12,7 +12,7 @@ pub type Method = table | search
 pub type Snapper = by_table(lookup.Table) | by_search(Tolerance)
 
 pub fn Snapper.new(method: Method, tolerance: Tolerance) -> Snapper {
-  claim result.tolerance() == tolerance
+  claim result.method() == method and result.tolerance() == tolerance
 
   match method {
     :table => :by_table(lookup.Table(tolerance))
@@ -20,7 +20,14 @@ pub fn Snapper.new(method: Method, tolerance: Tolerance) -> Snapper {
   }
 }
 
-spec fn Snapper.tolerance(self) -> Int {
+pub fn Snapper.method(self) -> Method {
+  match self {
+    :by_table(_) => :table
+    :by_search(_) => :search
+  }
+}
+
+pub spec fn Snapper.tolerance(self) -> Int {
   match self {
     :by_table(verdicts) => verdicts.tolerance
     :by_search(tolerance) => tolerance
@@ -37,6 +44,10 @@ pub fn Snapper.snap_all(self, lines: [Line]) -> List<Verdict> {
       result[i] == if line == too_high { out_of_range } else { invalid }
     }
   }
+
+  // The verdicts can't show which method gave them, so this says that it's the one that's named.
+  claim lookup.Table.judge_all.calls.size == Int(@method() is :table)
+  claim search.judge_all.calls.size == Int(@method() is :search)
 
   match self {
     :by_table(verdicts) => verdicts.judge_all(lines)
