@@ -1,6 +1,8 @@
 // The format of a scan file: one reading on each line, in decimal digits.
 must not panic
 
+part proofs/scan
+
 import ./blocks
 import ./tones { Reading, max_reading }
 
@@ -17,7 +19,54 @@ pub const not_a_number = Line(max_reading + 2)
 // Returns none for a code.
 pub inline fn Line.reading(self) -> Reading? { Reading.of(u16(self)) }
 
-// Returns what each line of the text holds. The last line doesn't need a line feed.
+// What each line of a text holds. The last line doesn't need a line feed.
+pub spec fn lines_in(text: [u8]) -> [Line] {
+  decreases text.size
+
+  if text.is_empty() { return [] }
+  end = text.find_or_end('\n')
+  [meaning(text[..end])] + lines_in(text[min(end + 1, text.size)..])
+}
+
+// What one line holds. It's a number only if it has digits and nothing else, apart from whitespace
+// at its ends.
+pub spec fn meaning(line: [u8]) -> Line {
+  opaque
+
+  digits = line.trim()
+  if digits.is_empty() or not is_all_digits(digits) { return not_a_number }
+  number = value_of_digits(digits, 10)
+  if number <= max_reading { Line(number) } else { too_high }
+}
+
+pub spec fn is_all_digits(bytes: [u8]) -> Bool {
+  every byte in bytes { '0' <= byte <= '9' }
+}
+
+pub spec fn is_line_start(text: [u8], at: Int) -> Bool {
+  at == 0 or (0 < at <= text.size and text[at - 1] == '\n')
+}
+
+// No line is skipped or counted twice, even if it's blank or damaged.
+pub proof fn every_line_counts(text: [u8]) {
+  claim lines_in(text).size == text.count_of('\n') + Int(not is_line_start(text, text.size))
+}
+
+// A line with a stray byte, with a gap between its digits or with no digit is never a number.
+pub proof fn damage_is_noticed(line: [u8]) {
+  claim every byte in line {
+    if not byte.is_digit() and not byte.is_space() { meaning(line) == not_a_number }
+  }
+
+  claim every a in 0..line.size, gap in a..line.size, b in gap..line.size {
+    if line[a].is_digit() and not line[gap].is_digit() and line[b].is_digit() {
+      meaning(line) == not_a_number
+    }
+  }
+
+  claim if not line.any(byte => byte.is_digit()) { meaning(line) == not_a_number }
+}
+
 pub simd fn parse(text: [u8]) -> List<Line> {
   tested claim same as plain_parse
 
@@ -71,9 +120,14 @@ inline fn parse_next(text: [u8], edit at: Size) -> Line {
 }
 
 fn plain_parse(text: [u8]) -> List<Line> {
+  claim result == lines_in(text)
+
   var lines = List<Line>(), at: Size = 0
   while at < text.size {
+    invariant (at == text.size or is_line_start(text, at)) and lines == lines_in(text[..at])
+
     end = at + text[at..].find_or_end('\n')
+    proof one_more_line(text, at, end)
     lines.push(parse_line(text[at..end]))
     at = min(end + 1, text.size)
   }
@@ -82,6 +136,8 @@ fn plain_parse(text: [u8]) -> List<Line> {
 }
 
 fn parse_line(line: [u8]) -> Line {
+  claim result == meaning(line)
+
   number = line.trim().parse_size_clamped() else return not_a_number
   Line(min(number, Int(too_high)))
 }
