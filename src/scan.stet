@@ -98,18 +98,35 @@ inline fn is_padding(byte: u8) -> Bool { byte is ' ' | '\t' | '\r' | 0x0c }
 // Parses the line that starts at `at`, whatever it holds, and moves `at` to the next.
 inline fn parse_next(text: [u8], edit at: Size) -> Line {
   require at < text.size
+  spec start = old at
+  spec end = start + text[start..].find_or_end('\n')
+  claim result == meaning(text[start..end]) and at == min(end + 1, text.size)
 
-  while at < text.size and is_padding(text[at]) { at += 1 }
+  while at < text.size and is_padding(text[at]) {
+    invariant start <= at <= end and every i in start..at { is_padding(text[i]) }
+
+    at += 1
+  }
 
   digits_start = at
   var number: Line = 0
   while at < text.size and text[at].is_digit() {
+    invariant digits_start <= at <= end and every i in digits_start..at { text[i].is_digit() }
+    invariant Int(number) == min(value_of_digits(text[digits_start..at], 10), Int(too_high))
+
     number = Line(min(10 * u16(number) + (text[at] - '0'), u16(too_high)))
     at += 1
   }
 
   if at == digits_start { number = not_a_number }
-  while at < text.size and is_padding(text[at]) { at += 1 }
+  spec digits_end = at
+  while at < text.size and is_padding(text[at]) {
+    invariant digits_end <= at <= end and every i in digits_end..at { is_padding(text[i]) }
+
+    at += 1
+  }
+
+  proof meaning_from_runs(text[start..end], digits_start - start, digits_end - start, at - start)
   if at < text.size and text[at] != '\n' {
     number = not_a_number
     at += text[at..].find_or_end('\n')
