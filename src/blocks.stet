@@ -5,8 +5,10 @@
 // gets a lane, which works out that number, and the lanes that have one are then packed together.
 must not panic
 
+part proofs/usual_lines
+
 import masks
-import ./scan { Line, too_high }
+import ./scan { Line, is_line_start, lines_in, meaning, too_high }
 
 const block_size = 64
 pub const lane_count = 16
