@@ -5,7 +5,7 @@
 // gets a lane, which works out that number, and the lanes that have one are then packed together.
 must not panic
 
-part proofs/usual_lines
+part proofs/masks, proofs/usual_lines
 
 import masks
 import ./scan { Line, is_line_start, lines_in, meaning, too_high }
@@ -54,6 +54,7 @@ type Kinds { digits: u64, feeds: u64, endings: u64 }
 
 inline fn Kinds.new(text: [u8], at: Size) -> Kinds {
   require at + block_size < text.size
+  claim result.describes(text, at)
 
   Kinds {
     digits: masks.bitmask_x64(k => text[at + k] -% '0' < 10),
@@ -67,12 +68,24 @@ inline fn Kinds.new(text: [u8], at: Size) -> Kinds {
 // Marks the bytes that are this far after a marked one, in the same block or the one before.
 inline fn after(marks: u64, previous_marks: u64, distance: Int) -> u64 {
   require 0 < distance < 64
+  claim every k in 0..64 {
+    has_bit(result, k)
+      == if k >= distance {
+        has_bit(marks, k - distance)
+      } else {
+        has_bit(previous_marks, 64 + k - distance)
+      }
+  }
 
   (marks <<% distance) | (previous_marks >> (64 - distance))
 }
 
 // Marks the bytes that show their line to be unusual.
 inline fn Kinds.faults(self, previous: Kinds) -> u64 {
+  claim if @feeds & @digits == 0 and (previous.feeds >> 61) is 0 | 1 | 2 | 4 {
+    before_first(result) & ~@fitting(previous) == 0
+  } by bits
+
   // Up to the first fault, LFs are at least four bytes apart, so the products have no carries.
   first_three = (@feeds *% 0b1110) | (((previous.feeds >> 61) * 0b111) >> 2)
   fifth_digits = after(@feeds, previous.feeds, 5) & after(@digits, previous.digits, 1) & @digits
