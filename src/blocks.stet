@@ -5,7 +5,7 @@
 // gets a lane, which works out that number, and the lanes that have one are then packed together.
 must not panic
 
-part proofs/masks, proofs/usual_lines
+part proofs/lanes, proofs/masks, proofs/usual_lines
 
 import masks
 import ./scan { Line, is_line_start, lines_in, meaning, too_high }
@@ -131,16 +131,31 @@ inline fn end_flag(word: u32, before: u32) -> u32 {
 }
 
 inline fn number_ending_in(word: u32, before: u32) -> Line {
+  Line(min(join_digits(digits_ending_in(word, before)), u32(too_high)))
+}
+
+// Returns the values of four digits, one in each byte.
+inline fn digits_ending_in(word: u32, before: u32) -> u32 {
   // If two numbers end here, the second is on an unusual line, so the first is the one to keep.
   shift = end_flag(word, before).trailing_zeros() & 24
   last_four = (before >> shift) | (one_byte_back(word, before) <<% (24 - shift))
 
   // If there are three digits, the first of these bytes is the LF of the line before.
-  digits = last_four & if last_four & 0x10 == 0 { 0x0f0f_0f00 } else { 0x0f0f_0f0f }
+  last_four & if last_four & 0x10 == 0 { 0x0f0f_0f00 } else { 0x0f0f_0f0f }
+}
+
+inline fn join_digits(digits: u32) -> u32 {
+  spec first = digits & 255
+  spec second = (digits >> 8) & 255
+  spec third = (digits >> 16) & 255
+  spec fourth = digits >> 24
+  claim if first <= 9 and second <= 9 and third <= 9 and fourth <= 9 {
+    result == 1000 * first + 100 * second + 10 * third + fourth
+  }
 
   // The first product joins the digits into two pairs, and the second joins the pairs.
   pairs = ((digits *% (10 << 8 | 1)) >> 8) & 0x00ff_00ff
-  Line(min((pairs *% (100 << 16 | 1)) >> 16, u32(too_high)))
+  (pairs *% (100 << 16 | 1)) >> 16
 }
 
 // For each byte, the positions of the bits that are set in it, and then zeros.
