@@ -5,7 +5,7 @@
 // gets a lane, which works out that number, and the lanes that have one are then packed together.
 must not panic
 
-part proofs/lanes, proofs/masks, proofs/usual_lines
+part proofs/lanes, proofs/masks, proofs/packing, proofs/usual_lines
 
 import masks
 import ./scan { Line, is_line_start, lines_in, meaning, too_high }
@@ -101,24 +101,77 @@ inline fn Kinds.number_ends(self, previous: Kinds) -> u64 {
 // to the block's first unusual line.
 inline fn store_numbers(text: [u8], at: Size, edit lines: [Line]) -> Size {
   require 4 <= at, at + block_size <= text.size, lines.size == lane_count
+  claim result <= lane_count
+  claim every end in at..=at + block_size {
+    if every i in at..end { is_plain(text, i) } {
+      numbers_in(text, at, end).is_prefix_of(lines[..result])
+        and (end < at + block_size or numbers_in(text, at, end).size == result)
+    }
+  }
 
   var before = [u32(0); lane_count], words = [u32(0); lane_count], numbers = [Line(0); lane_count]
   for k in 0..lane_count { before[k] = text.load_le32(at - 4 + 4 * k) }
   for k in 0..lane_count { words[k] = text.load_le32(at + 4 * k) }
   for k in 0..lane_count { numbers[k] = number_ending_in(words[k], before[k]) }
   filled = masks.bitmask_x16(k => end_flag(words[k], before[k]) != 0)
+  prove are_right_lanes(text, at, numbers, filled) by {
+    prove every k in 0..lane_count {
+      is_right_lane(text, at + 4 * k, has_bit(filled, k), numbers[k])
+    } by {
+      load_holds_bytes(text, at + 4 * k)
+      load_holds_bytes(text, at - 4 + 4 * k)
+      lane_is_right(text, at + 4 * k, words[k], before[k])
+    }
+  }
+
+  prove every end in at..=at + block_size {
+    if every i in at..end { is_plain(text, i) } {
+      numbers_in(text, at, end).is_prefix_of(picked(numbers, filled, lane_count))
+        and (end < at + block_size
+          or numbers_in(text, at, end) == picked(numbers, filled, lane_count))
+    }
+  } by {
+    lanes_have_their_numbers(text, at, end, numbers, filled, lane_count)
+  }
+
+  pack(numbers, filled, edit lines)
+}
+
+// Stores the numbers of the filled lanes side by side, and returns how many there are.
+inline fn pack(numbers: [Line; lane_count], filled: u16, edit lines: [Line]) -> Size {
+  require lines.size == lane_count
+  claim result <= lane_count and lines[..result] == picked(numbers, filled, lane_count)
 
   // Each half is packed by itself, since a table for all 16 lanes wouldn't fit in the cache.
   low = Int(filled & 255)
   high = Int(filled >> 8)
   var order = [u8(0); lane_count], packed = [Line(0); lane_count]
-  for k in 0..8 { order[k] = set_bits[low][k] }
-  for k in 0..8 { order[8 + k] = set_bits[high][k] | 8 }
+  for k in 0..8 { order[k] = set_bits.rows[low][k] }
+  for k in 0..8 { order[8 + k] = set_bits.rows[high][k] | 8 }
   for k in 0..lane_count { packed[k] = numbers[order[k] & 15] }
+  prove lists_bits(set_bits.rows[low], low, 8) and lists_bits(set_bits.rows[high], high, 8)
+  prove every k in 0..8 { packed[k] == numbers[set_bits.rows[low][k] & 15] }
+  prove every k in 0..8 { packed[8 + k] == numbers[(set_bits.rows[high][k] | 8) & 15] }
 
   low_count = low.count_ones()
   for k in 0..8 { lines[k] = packed[k] }
   for k in 0..8 { lines[low_count + k] = packed[8 + k] }
+  prove every k in 0..low_count { lines[k] == packed[k] }
+  prove every k in 0..8 { lines[low_count + k] == packed[8 + k] }
+  prove every k in 0..lane_count {
+    if has_bit(filled, k) { lines.get(ones_below(filled, k)) == numbers[k] }
+  } by {
+    halves_add_up(filled, k)
+    if k < 8 {
+      set_bit_is_counted(low, k)
+      prove set_bits.rows[low][ones_below(u64(low), k)] == k
+    } else {
+      set_bit_is_counted(high, k - 8)
+      prove set_bits.rows[high][ones_below(u64(high), k - 8)] == k - 8
+    }
+  }
+
+  proof packed_lines_are_picked(lines, numbers, filled, lane_count)
   filled.count_ones()
 }
 
@@ -159,19 +212,31 @@ inline fn join_digits(digits: u32) -> u32 {
 }
 
 // For each byte, the positions of the bits that are set in it, and then zeros.
-const set_bits: [[u8; 8]; 256] = make_set_bits()
+type SetBits { rows: [[u8; 8]; 256] }
+  claim every byte in 0..256 { lists_bits(@rows[byte], byte, 8) }
 
-fn make_set_bits() -> [[u8; 8]; 256] {
-  var made = [[u8(0); 8]; 256]
+const set_bits: SetBits = make_set_bits()
+
+fn make_set_bits() -> SetBits {
+  var rows = [[u8(0); 8]; 256]
   for byte in 0..256 {
+    invariant every done in 0..byte { lists_bits(rows[done], done, 8) }
+
     var count = 0
     for bit in 0..8 {
+      invariant every done in 0..byte { lists_bits(rows[done], done, 8) }
+      invariant count == ones_below(u64(byte), bit) and lists_bits(rows[byte], byte, bit)
+      invariant every k in 0..bit {
+        if has_bit(u64(byte), k) { ones_below(u64(byte), k) < count }
+      }
+
+      proof one_more_bit(u64(byte), bit)
       if (byte >> bit) & 1 == 1 {
-        made[byte][count] = u8(bit)
+        rows[byte][count] = u8(bit)
         count += 1
       }
     }
   }
 
-  made
+  SetBits { rows }
 }

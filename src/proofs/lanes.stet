@@ -9,6 +9,11 @@ spec fn word_holds(word: u32, text: [u8], at: Int) -> Bool {
     and word >> 24 == text[at + 3]
 }
 
+proof fn load_holds_bytes(text: [u8], at: Int) {
+  require 0 <= at <= text.size - 4
+  claim word_holds(text.load_le32(at), text, at)
+}
+
 // All that a lane needs of a byte on a usual line.
 spec fn is_plain(text: [u8], at: Int) -> Bool {
   4 <= at < text.size
@@ -49,7 +54,7 @@ proof fn flag_is_set(word: u32, before: u32) {
   }
 }
 
-pub proof fn lane_is_right(text: [u8], at: Int, word: u32, before: u32) {
+proof fn lane_is_right(text: [u8], at: Int, word: u32, before: u32) {
   require word_holds(word, text, at), word_holds(before, text, at - 4)
   claim is_right_lane(text, at, end_flag(word, before) != 0, number_ending_in(word, before))
 
