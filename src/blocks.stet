@@ -23,16 +23,38 @@ pub inline fn parse_usual_lines(
   edit count: Size,
 ) -> Size {
   require start <= text.size
+  proved require is_line_start(text, start)
+  proved require count <= lines.size and lines[..count] == lines_in(text[..start])
+  claim start <= result and is_line_start(text, result)
+  claim count <= lines.size and lines[..count] == lines_in(text[..result])
+  claim terminates
 
   if start < 4 { return start }  // A lane also reads the word before its own.
 
   var at = start, previous = Kinds { digits: 0, feeds: 1 << 63, endings: 0 }
   while at + block_size < text.size and count + lane_count <= lines.size {
+    invariant is_usual(text, start, at) and previous.comes_before(text, start, at)
+    invariant count <= lines.size
+    invariant lines[..count] == lines_in(text[..start]) + numbers_in(text, start, at)
+
     kinds = Kinds(text, at)
     kept = store_numbers(text, at, edit lines[count..count + lane_count])
     faults = kinds.faults(previous)
+    spec usual_end = at + faults.trailing_zeros()
+    proof {
+      usual_until_fault(text, start, at, previous, kinds)
+      prove every i in at..usual_end { is_plain(text, i) } by {
+        usual_bytes_are_plain(text, start, usual_end, i)
+      }
+
+      prove numbers_in(text, at, usual_end).is_prefix_of(lines[count..count + kept])
+      numbers_join(text, start, at, usual_end)
+    }
+
     if faults != 0 {
       fault = masks.first_set_bit(faults)
+      prove at + fault == usual_end
+      proof number_ends_are_counted(text, start, at, previous, kinds, fault)
       count += (kinds.number_ends(previous) & ((u64(1) << fault) - 1)).count_ones()
       at += fault
       break
@@ -43,9 +65,19 @@ pub inline fn parse_usual_lines(
     at += block_size
   }
 
+  prove is_usual(text, start, at) and count <= lines.size
+  prove lines[..count] == lines_in(text[..start]) + numbers_in(text, start, at)
+  proof usual_lines_hold_their_numbers(text, start, at)
+  spec stop = at
+
   // A number is stored as soon as it ends, which may be just before its line does.
   if text[at - 1] == '\r' { return at + 1 }
-  while at > start and text[at - 1] != '\n' { at -= 1 }
+  while at > start and text[at - 1] != '\n' {
+    invariant start <= at <= stop and line_start(text, at) == line_start(text, stop)
+
+    at -= 1
+  }
+
   at
 }
 

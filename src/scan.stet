@@ -68,10 +68,15 @@ pub proof fn damage_is_noticed(line: [u8]) {
 }
 
 pub simd fn parse(text: [u8]) -> List<Line> {
-  tested claim same as plain_parse
+  claim result == lines_in(text)
+  claim same as plain_parse
 
   var lines = List<Line>(), count: Size = 0, at: Size = 0
   while at < text.size {
+    invariant at <= text.size and (at == text.size or is_line_start(text, at))
+    invariant count <= lines.size and lines[..count] == lines_in(text[..at])
+    decreases text.size - at
+
     lines.grow_to(count + min((text.size - at) / 4, most_at_once) + blocks.lane_count, 0)
     run_start = at
     at = blocks.parse_usual_lines(text, at, edit lines, edit count)
@@ -81,6 +86,10 @@ pub simd fn parse(text: [u8]) -> List<Line> {
     plain_end = min(at + if is_among_unusual { plain_stretch } else { 1 }, text.size)
     lines.grow_to(count + plain_end - at, 0)
     while at < plain_end {
+      invariant at <= text.size and (at == text.size or is_line_start(text, at))
+      invariant count <= lines.size and lines[..count] == lines_in(text[..at])
+
+      proof one_more_line(text, at, at + text[at..].find_or_end('\n'))
       lines[count] = parse_next(text, edit at)
       count += 1
     }

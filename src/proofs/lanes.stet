@@ -25,7 +25,7 @@ spec fn is_plain(text: [u8], at: Int) -> Bool {
         and (is_digit_at(text, at - 4) or text[at - 4] == '\n')))
 }
 
-pub proof fn usual_bytes_are_plain(text: [u8], start: Int, end: Int, at: Int) {
+proof fn usual_bytes_are_plain(text: [u8], start: Int, end: Int, at: Int) {
   require is_usual(text, start, end), start <= at < end
   claim is_plain(text, at)
 

@@ -33,7 +33,7 @@ proof fn is_before_first(marks: u64, k: Int) {
 }
 
 // The bytes before a block's first fault carry on the usual lines.
-pub proof fn usual_until_fault(text: [u8], start: Int, at: Int, previous: Kinds, kinds: Kinds) {
+proof fn usual_until_fault(text: [u8], start: Int, at: Int, previous: Kinds, kinds: Kinds) {
   require is_usual(text, start, at), at + block_size < text.size
   require previous.comes_before(text, start, at), kinds.describes(text, at)
 
@@ -78,7 +78,7 @@ proof fn one_more_bit(mask: u64, k: Int) {
   claim ones_below(mask, k + 1) == ones_below(mask, k) + Int(has_bit(mask, k)) by { cases k }
 }
 
-pub proof fn number_ends_are_counted(
+proof fn number_ends_are_counted(
   text: [u8],
   start: Int,
   at: Int,

@@ -109,7 +109,7 @@ proof fn usual_line_meaning(text: [u8], first: Int, digits_end: Int, end: Int) {
 }
 
 // The numbers that end in some usual lines are just what those lines hold.
-pub proof fn usual_lines_hold_their_numbers(text: [u8], start: Int, end: Int) {
+proof fn usual_lines_hold_their_numbers(text: [u8], start: Int, end: Int) {
   require is_usual(text, start, end)
   decreases end - start
   claim is_line_start(text, resume_point(text, end))
