@@ -1,10 +1,19 @@
 // Reads a scan a piece at a time, so that a file of any size takes little memory, and works on
 // several pieces at once.
+part proofs/input
+
 import cores
 import io
-import ./scan { Line }
+import ./scan { Line, lines_in }
 
 const byte_order_mark: [u8; 3] = [0xef, 0xbb, 0xbf]
+
+// What each line of an input holds. A byte-order mark at its start isn't part of a line.
+pub spec fn all_lines(bytes: [u8]) -> [Line] { lines_in(bytes[mark_size(bytes)..]) }
+
+spec fn mark_size(bytes: [u8]) -> Int {
+  if appears_at(bytes, byte_order_mark, 0) { byte_order_mark.size } else { 0 }
+}
 
 // A piece of this size stays in a core's cache, along with all that's made from it.
 const piece_size = 192 * 1024
@@ -70,18 +79,45 @@ fn open(path: Path?) -> Source {
 }
 
 type Pieces { size: Size, at: Size = 0 }
+  claim @at <= @size
 
 // Returns the offsets where the next piece starts and ends.
 fn Pieces.next(edit self) -> (Size, Size)? {
+  // Each piece starts where the last one ended, and they only stop at the end of the file.
+  claim @size == old @size
+  claim match result {
+    some((start, end)) => start == old @at and start < end and end == @at
+    none => old @at == @size and @at == @size
+  }
+
   if @at == @size { return none }
   start = @at
   @at = min(start + piece_size, @size)
   (start, @at)
 }
 
+// The lines of a file that start before this offset.
+spec fn lines_before(bytes: [u8], at: Int) -> [Line] {
+  require 0 <= at <= bytes.size
+  claim if at == 0 { result.is_empty() }
+  claim if at == bytes.size { result == all_lines(bytes) }
+
+  lines_in(bytes[mark_size(bytes)..first_line_at(bytes, at)])
+}
+
 // Parses the lines that start in `start..end`, of a file that had this size when it was opened.
 fn parse_piece(file: io.File, size: Size, start: Size, end: Size) -> List<Line> {
   require start < end <= size
+
+  // Wherever a file is cut, no line is lost, split or repeated.
+  claim never uses files except [files.read]
+  claim every contents: List<u8> {
+    if succeeds and io.holds(file.name, contents) and size <= contents.size {
+      lines_before(contents[..size], start) + result == lines_before(contents[..size], end)
+    }
+  } by {
+    pieces_join(contents[..size], start, end)
+  }
 
   // The byte before the piece says if a line starts there. A few after it usually finish its last.
   from = max(start - 1, 0)
@@ -97,12 +133,30 @@ fn parse_piece(file: io.File, size: Size, start: Size, end: Size) -> List<Line> 
 
   var searched = last_byte
   while from + text.size < size and not text[searched..].has('\n') {
+    invariant last_byte <= searched <= text.size
+      and from + text.size <= size
+      and first_line <= text.size
+    invariant every i in last_byte..searched { text[i] != '\n' }
+    invariant every contents: List<u8> {
+      if io.holds(file.name, contents) and size <= contents.size {
+        text == contents[from..from + text.size]
+          and from + first_line == first_line_at(contents[..size], start)
+      }
+    }
+
     searched = text.size
     more = min(piece_size, size - from - searched)
     text.append(file.read_exact(from + searched, more) else fail file.error(:busy))
   }
 
   text.truncate(searched + text[searched..].find_or_end('\n') + 1)
+  prove every contents: List<u8> {
+    if io.holds(file.name, contents) and size <= contents.size {
+      text == contents[from..from + text.size]
+        and from + text.size == first_line_at(contents[..size], end)
+    }
+  }
+
   scan.parse(text[first_line..])
 }
 
