@@ -4,7 +4,7 @@ part proofs/input
 
 import cores
 import io
-import ./scan { Line, lines_in }
+import ./scan { Line, is_line_start, lines_in }
 
 const byte_order_mark: [u8; 3] = [0xef, 0xbb, 0xbf]
 
@@ -162,20 +162,50 @@ fn parse_piece(file: io.File, size: Size, start: Size, end: Size) -> List<Line> 
 
 // `unfinished` is the line that has only partly arrived.
 type Stream { reader: io.Reader, pace: Pace, unfinished: List<u8> = [] }
+  // A line is never held back once its end has arrived.
+  claim not @unfinished.has('\n')
 
 // Whole lines. The first is kept apart, so that joining it to its start doesn't copy the rest.
 type Chunk { first_line: List<u8>, bytes: List<u8>, rest_start: Size }
+  claim @rest_start <= @bytes.size
+  claim @rest_start == @bytes.size or is_line_start(@first_line, @first_line.size)
+
+spec fn Chunk.text(self) -> [u8] { @first_line + @bytes[@rest_start..] }
+
+// All that a function has taken from its reader so far.
+spec fn arrived() -> [u8] {
+  io.Reader.next.calls.flat_map(call => (call.result else none) else [])
+}
 
 fn Stream.new(take reader: io.Reader, pace: Pace) -> Stream {
+  // It drops a byte-order mark, and nothing else.
+  claim never uses files except [files.read]
+  claim if succeeds { result.unfinished.is_empty() }
+  claim every contents: List<u8> {
+    if succeeds and io.holds(reader.name, contents) and reader.position() == 0 {
+      result.reader.position() == mark_size(contents[..min(contents.size, reader.end)])
+    }
+  }
+
   var stream = Stream { reader, pace }
   skip_byte_order_mark(edit stream.reader)
   stream
 }
 
 fn Stream.next(edit self) -> Chunk? {
+  // Every byte is passed on once and in order, and a chunk only ends where a line does.
+  claim if succeeds {
+    match result {
+      some(chunk) => chunk.text() + @unfinished == old @unfinished + arrived()
+        and (is_line_start(chunk.text(), chunk.text().size)
+          or (io.Reader.next returned none and @unfinished.is_empty()))
+      none => io.Reader.next returned none and (old @unfinished + arrived()).is_empty()
+    }
+  }
+
   _ = @reader.fill(@pace.fewest_bytes)
-  while @reader.next() is some(arrived) {
-    var bytes = arrived
+  while @reader.next() is some(received) {
+    var bytes = received
     if bytes.find_last('\n') is some(last_feed) {
       var first_line = replace(edit @unfinished, bytes.split_off(last_feed + 1))
       rest_start = bytes.find_or_end('\n') + 1
@@ -190,7 +220,11 @@ fn Stream.next(edit self) -> Chunk? {
   Chunk { first_line: @unfinished.take(), bytes: [], rest_start: 0 }
 }
 
-fn Chunk.parse(self) -> List<Line> { scan.parse(@first_line) + scan.parse(@bytes[@rest_start..]) }
+fn Chunk.parse(self) -> List<Line> {
+  claim result == lines_in(@text()) by { scan.lines_join(@first_line, @bytes[@rest_start..]) }
+
+  scan.parse(@first_line) + scan.parse(@bytes[@rest_start..])
+}
 
 fn skip_byte_order_mark(edit reader: io.Reader) {
   // Testing the first byte alone means that a short line at a terminal is answered at once.
