@@ -1,9 +1,9 @@
 // The command line, and the exit codes.
 import cli
 import io
+import ./batch { Batch }
 import ./compare
 import ./input
-import ./output
 import ./snapper { Method, Snapper }
 import ./tally { Tally }
 import ./tones { Tolerance }
@@ -50,10 +50,10 @@ fn run_snap(options: Snap) {
     options.file?.path(),
     :at_once,
     Tally {},
-    lines => (output.render(snapper.snap_all(lines)), Tally(lines)),
-    (edit total, (text, batch)) => {
-      write(text)
-      total.add(batch)
+    lines => Batch(snapper, lines),
+    (edit total, done) => {
+      write(done.text)
+      total.add(done.counts)
     },
   )
 
@@ -67,9 +67,9 @@ fn run_compare(options: Compare) {
     :in_full_pieces,
     (compare.Trial(), Tally {}),
     lines => (methods.time_round(lines), Tally(lines), lines),
-    (edit total, (timed, batch, lines)) => {
+    (edit total, (timed, counted, lines)) => {
       if timed is some(round) { total.0.add(lines, round) }
-      total.1.add(batch)
+      total.1.add(counted)
     },
   )
 

@@ -1,4 +1,5 @@
 // The format of the output: one verdict on each line.
+part proofs/output
 
 import ./tones { Verdict, standard, tone_count, verdict_count }
 
@@ -7,11 +8,13 @@ pub spec fn text_for(verdicts: [Verdict]) -> [u8] {
   verdicts.flat_map(verdict => line_for(verdict))
 }
 
-pub spec fn line_for(verdict: Verdict) -> [u8] {
-  if Int(verdict) < tone_count { return signed_decimal(standard[Int(verdict)]) + ['\n'] }
-  if verdict == tones.ambiguous { return "ambiguous\n".bytes }
-  if verdict == tones.unmatched { return "unmatched\n".bytes }
-  if verdict == tones.out_of_range { "out-of-range\n".bytes } else { "invalid\n".bytes }
+spec fn line_for(verdict: Verdict) -> [u8] { label_for(verdict) + ['\n'] }
+
+pub spec fn label_for(verdict: Verdict) -> [u8] {
+  if Int(verdict) < tone_count { return signed_decimal(standard[Int(verdict)]) }
+  if verdict == tones.ambiguous { return "ambiguous".bytes }
+  if verdict == tones.unmatched { return "unmatched".bytes }
+  if verdict == tones.out_of_range { "out-of-range".bytes } else { "invalid".bytes }
 }
 
 // A verdict is exactly one line, so line N of the output is verdict N. That line is a number only
@@ -84,7 +87,7 @@ fn plain_render(verdicts: [Verdict]) -> List<u8> {
 }
 
 fn label(verdict: Verdict) -> Text {
-  claim result.bytes + ['\n'] == line_for(verdict)
+  claim result.bytes == label_for(verdict)
 
   if verdict.tone() is some(tone) { return "{tone}" }
   match verdict {
