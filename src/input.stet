@@ -111,6 +111,10 @@ fn parse_piece(file: io.File, size: Size, start: Size, end: Size) -> List<Line> 
 
   // Wherever a file is cut, no line is lost, split or repeated.
   claim never uses files except [files.read]
+  claim if succeeds {
+    io.File.read_exact never failed and io.File.read_exact never returned none
+  }
+
   claim every contents: List<u8> {
     if succeeds and io.holds(file.name, contents) and size <= contents.size {
       lines_before(contents[..size], start) + result == lines_before(contents[..size], end)
@@ -180,7 +184,7 @@ spec fn arrived() -> [u8] {
 fn Stream.new(take reader: io.Reader, pace: Pace) -> Stream {
   // It drops a byte-order mark, and nothing else.
   claim never uses files except [files.read]
-  claim if succeeds { result.unfinished.is_empty() }
+  claim if succeeds { result.unfinished.is_empty() and io.Reader.fill never failed }
   claim every contents: List<u8> {
     if succeeds and io.holds(reader.name, contents) and reader.position() == 0 {
       result.reader.position() == mark_size(contents[..min(contents.size, reader.end)])
@@ -193,6 +197,8 @@ fn Stream.new(take reader: io.Reader, pace: Pace) -> Stream {
 }
 
 fn Stream.next(edit self) -> Chunk? {
+  claim if succeeds { io.Reader.next never failed and io.Reader.fill never failed }
+
   // Every byte is passed on once and in order, and a chunk only ends where a line does.
   claim if succeeds {
     match result {

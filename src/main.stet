@@ -4,6 +4,7 @@ import io
 import ./batch { Batch }
 import ./compare
 import ./input
+import ./scan { Line }
 import ./snapper { Method, Snapper }
 import ./tally { Tally }
 import ./tones { Tolerance }
@@ -39,10 +40,28 @@ fn write(bytes: [u8]) {
   io.write_stdout(bytes) catch e { fail Failure.write_failed(e) }
 }
 
+fn deliver(done: Batch, edit total: Tally) {
+  claim if succeeds { io.printed() == done.text }
+  claim every earlier: List<Line>, lines: List<Line> {
+    if succeeds and (old total).describes(earlier) and done.counts.describes(lines) {
+      total.describes(earlier + lines)
+    }
+  }
+
+  write(done.text)
+  total.add(done.counts)
+}
+
 // An invalid line gets a verdict like any other, and only fails the run once all are written.
 fn run_snap(options: Snap) {
   claim before Snapper.snap_all(running, _) {
     running.method() == options.method and running.tolerance() == options.tolerance
+  }
+
+  // It only succeeds after writing as many batches as it made, and checking their total.
+  claim if succeeds { deliver.calls.size == Batch.new.calls.size }
+  claim if succeeds {
+    any input.fold<Tally> returned total { check_lines(total) returned _ }
   }
 
   snapper = Snapper(options.method, options.tolerance)
@@ -51,11 +70,16 @@ fn run_snap(options: Snap) {
     :at_once,
     Tally {},
     lines => Batch(snapper, lines),
-    (edit total, done) => {
-      write(done.text)
-      total.add(done.counts)
-    },
+    (edit total, done) => deliver(done, edit total),
   )
+
+  check_lines(counts)
+}
+
+fn check_lines(counts: Tally) {
+  claim every lines: List<Line> {
+    if counts.describes(lines) { succeeds == not lines.has(scan.not_a_number) }
+  }
 
   if counts.first_invalid is some(first) { fail Failure.invalid_lines(counts.invalid, first) }
 }
@@ -100,6 +124,15 @@ fn report(failure: Failure) -> u8 {
 }
 
 fn main() -> u8 {
+  // A run that lost input or output never looks like a success.
+  claim if result == 0 { io.write_stdout never failed }
+  claim if result == 0 {
+    input.parse_piece never failed and input.Stream.next never failed
+  }
+
+  claim if result == 0 { input.open never failed and input.Stream.new never failed }
+  claim if result == 0 { run_snap never failed and run_compare never failed }
+
   command = cli.read<Command>("tonesnap") catch e { return cli.report(e) }
   run(command) catch e {
     return match e {
