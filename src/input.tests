@@ -58,3 +58,46 @@ test "a slow writer's lines can be passed on as each is finished" {
 test "a slow writer's lines can be gathered, so that there are enough to time" {
   expect batches_from_stdin(:in_full_pieces) == [[885, 1514], [670]]
 }
+
+fn lines_from(path: Path?, pace: Pace) -> List<Line> {
+  fold(path, pace, List<Line>(), lines => lines, (edit all, take lines) => all.append(lines))
+}
+
+test "a stream has the same lines however its bytes arrive" (parts: List<Part>, cut: u8, pace: Pace)
+    with Stdin = FakeStdin.new("") {
+  text = parts.map(part => part.text).join("")
+  for n, bytes in text.bytes.chunks(1 + Int(cut % 24)).list() { Stdin.after(1s * n, bytes) }
+  expect lines_from(none, pace) == scan.parse(text.trim_prefix("\u{feff}"))
+}
+
+test "a stream is read whole or fails, whatever goes wrong" with Stdin = FakeStdin.new("") {
+  Stdin.after(0s, "\u{feff}885\n15")
+  Stdin.after(1s, "14\r\n\n67")
+  Stdin.after(2s, "0")
+  pace = each(Pace.all)
+  simulate(() => {
+    lines = lines_from(none, pace) catch io.Error(_) { return }
+    expect lines == [885, 1514, scan.not_a_number, 670]
+  })
+}
+
+// Saves a file with one line that starts in each of four pieces. The lines are invalid from their
+// first byte, which makes them quick to parse, and the readings after them mark their order.
+fn save_four_pieces() -> List<Line> {
+  smudge = "x".repeat(piece_size - 100)
+  io.save("scan", [670, 885, 1514, 2541].map(tone => "{smudge}\n{tone}\n").join(""))
+  [670, 885, 1514, 2541].flat_map(tone => [scan.not_a_number, Line(tone)])
+}
+
+test "a file's pieces keep their order, however the cores take turns" {
+  expected = save_four_pieces()
+  expect simulate(only: [], () => lines_from("scan", :at_once)) == expected
+}
+
+test "a file is read whole or fails, whatever goes wrong" {
+  expected = save_four_pieces()
+  simulate(() => {
+    lines = lines_from("scan", :at_once) catch io.Error(_) { return }
+    expect lines == expected
+  })
+}
