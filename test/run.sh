@@ -54,9 +54,13 @@ expect_text err 'no such file or folder'
 
 expect_exit 2 "$PROGRAM" snap -t 10 .
 
+# Standard input that can't be read isn't an empty scan.
+expect_exit 2 sh -c '"$PROGRAM" snap -t 10 0> write_only'
+
 if [ -w /dev/full ]; then
   expect_exit 3 sh -c '"$PROGRAM" snap -t 10 scan > /dev/full'
   expect_text err 'the output is incomplete'
+  expect_exit 3 sh -c '"$PROGRAM" compare -t 10 scan > /dev/full'
 fi
 
 expect_exit 0 "$PROGRAM" --help
