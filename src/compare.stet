@@ -18,6 +18,8 @@ pub type Methods { tolerance: Tolerance, by_table: Snapper, by_search: Snapper }
   claim @by_search.method() is :search and @by_search.tolerance() == @tolerance
 
 pub fn Methods.new(tolerance: Tolerance) -> Methods {
+  claim result.tolerance == tolerance
+
   Methods {
     tolerance,
     by_table: Snapper(:table, tolerance),
@@ -115,6 +117,8 @@ fn case_for(report: timing.Report, method: Method) -> timing.Case {
 }
 
 fn time_setup(tolerance: Tolerance) -> timing.Case {
+  claim before Snapper.new(method, _) { method is :table }
+
   tolerances = timing.inputs([tolerance])
   options = timing.Options { rounds: 7, time_per_case: 500us }
   report = timing.run(options, (edit bench) => {

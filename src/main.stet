@@ -1,4 +1,6 @@
 // The command line, and the exit codes.
+must be proved
+
 import cli
 import io
 import ./batch { Batch }
@@ -58,6 +60,9 @@ fn run_snap(options: Snap) {
     running.method() == options.method and running.tolerance() == options.tolerance
   }
 
+  // Nothing but verdicts is printed.
+  claim never uses Stdout except [deliver]
+
   // It only succeeds after writing as many batches as it made, and checking their total.
   claim if succeeds { deliver.calls.size == Batch.new.calls.size }
   claim if succeeds {
@@ -85,6 +90,8 @@ fn check_lines(counts: Tally) {
 }
 
 fn run_compare(options: Compare) {
+  claim before compare.Methods.new(tolerance) { tolerance == options.tolerance }
+
   methods = compare.Methods(options.tolerance)
   (trial, counts) = input.fold(
     options.file?.path(),
