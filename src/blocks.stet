@@ -33,8 +33,8 @@ pub inline fn parse_usual_lines(
 
   var at = start, previous = Kinds { digits: 0, feeds: 1 << 63, endings: 0 }
   while at + block_size < text.size and count + lane_count <= lines.size {
+    // Every line so far is usual, and each number that has ended is stored.
     invariant is_usual(text, start, at) and previous.comes_before(text, start, at)
-    invariant count <= lines.size
     invariant lines[..count] == lines_in(text[..start]) + numbers_in(text, start, at)
 
     kinds = Kinds(text, at)
@@ -150,8 +150,6 @@ inline fn store_numbers(text: [u8], at: Size, edit lines: [Line]) -> Size {
     prove every k in 0..lane_count {
       is_right_lane(text, at + 4 * k, has_bit(filled, k), numbers[k])
     } by {
-      load_holds_bytes(text, at + 4 * k)
-      load_holds_bytes(text, at - 4 + 4 * k)
       lane_is_right(text, at + 4 * k, words[k], before[k])
     }
   }
@@ -189,16 +187,13 @@ inline fn pack(numbers: [Line; lane_count], filled: u16, edit lines: [Line]) -> 
   for k in 0..8 { lines[k] = packed[k] }
   for k in 0..8 { lines[low_count + k] = packed[8 + k] }
   prove every k in 0..low_count { lines[k] == packed[k] }
-  prove every k in 0..8 { lines[low_count + k] == packed[8 + k] }
   prove every k in 0..lane_count {
     if has_bit(filled, k) { lines.get(ones_below(filled, k)) == numbers[k] }
   } by {
     halves_add_up(filled, k)
     if k < 8 {
       set_bit_is_counted(low, k)
-      prove set_bits.rows[low][ones_below(u64(low), k)] == k
     } else {
-      set_bit_is_counted(high, k - 8)
       prove set_bits.rows[high][ones_below(u64(high), k - 8)] == k - 8
     }
   }
@@ -252,11 +247,8 @@ const set_bits: SetBits = make_set_bits()
 fn make_set_bits() -> SetBits {
   var rows = [[u8(0); 8]; 256]
   for byte in 0..256 {
-    invariant every done in 0..byte { lists_bits(rows[done], done, 8) }
-
     var count = 0
     for bit in 0..8 {
-      invariant every done in 0..byte { lists_bits(rows[done], done, 8) }
       invariant count == ones_below(u64(byte), bit) and lists_bits(rows[byte], byte, bit)
       invariant every k in 0..bit {
         if has_bit(u64(byte), k) { ones_below(u64(byte), k) < count }

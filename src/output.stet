@@ -50,7 +50,6 @@ pub fn render(verdicts: [Verdict]) -> List<u8> {
   var text = List<u8>(), size: Size = 0
   text.reserve(usual_line_size * verdicts.size + slot_size * min(verdicts.size, group_size))
   for group in verdicts.chunks(group_size) {
-    invariant size <= text.size
     invariant text[..size] + text_for(_rest.remaining().flat_map(part => part))
       == text_for(verdicts)
 
@@ -68,9 +67,7 @@ simd fn write_lines(verdicts: [Verdict], edit text: [u8]) -> Size {
   claim result <= text.size and text[..result] == text_for(verdicts)
 
   var size: Size = 0
-  for done, verdict in verdicts {
-    invariant size <= done * slot_size and text[..size] == text_for(verdicts[..done])
-
+  for verdict in verdicts {
     text[size..size + slot_size].copy_from(slots.bytes[Int(verdict)])
     size += slots.sizes[Int(verdict)]
   }

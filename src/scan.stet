@@ -86,7 +86,6 @@ pub simd fn parse(text: [u8]) -> List<Line> {
     plain_end = min(at + if is_among_unusual { plain_stretch } else { 1 }, text.size)
     lines.grow_to(count + plain_end - at, 0)
     while at < plain_end {
-      invariant at <= text.size and (at == text.size or is_line_start(text, at))
       invariant count <= lines.size and lines[..count] == lines_in(text[..at])
 
       proof one_more_line(text, at, at + text[at..].find_or_end('\n'))
@@ -135,7 +134,6 @@ inline fn parse_next(text: [u8], edit at: Size) -> Line {
     at += 1
   }
 
-  proof meaning_from_runs(text[start..end], digits_start - start, digits_end - start, at - start)
   if at < text.size and text[at] != '\n' {
     number = not_a_number
     at += text[at..].find_or_end('\n')
@@ -150,8 +148,6 @@ fn plain_parse(text: [u8]) -> List<Line> {
 
   var lines = List<Line>(), at: Size = 0
   while at < text.size {
-    invariant (at == text.size or is_line_start(text, at)) and lines == lines_in(text[..at])
-
     end = at + text[at..].find_or_end('\n')
     proof one_more_line(text, at, end)
     lines.push(parse_line(text[at..end]))

@@ -18,7 +18,5 @@ proof fn pieces_join(bytes: [u8], start: Int, end: Int) {
   claim first <= next
   claim lines_before(bytes, end) == lines_before(bytes, start) + lines_in(bytes[first..next])
 
-  prove first <= next
-  prove bytes[mark_size(bytes)..next] == bytes[mark_size(bytes)..first] + bytes[first..next]
   scan.lines_join(bytes[mark_size(bytes)..first], bytes[first..next])
 }

@@ -9,11 +9,6 @@ spec fn word_holds(word: u32, text: [u8], at: Int) -> Bool {
     and word >> 24 == text[at + 3]
 }
 
-proof fn load_holds_bytes(text: [u8], at: Int) {
-  require 0 <= at <= text.size - 4
-  claim word_holds(text.load_le32(at), text, at)
-}
-
 // All that a lane needs of a byte on a usual line.
 spec fn is_plain(text: [u8], at: Int) -> Bool {
   4 <= at < text.size
@@ -28,9 +23,6 @@ spec fn is_plain(text: [u8], at: Int) -> Bool {
 proof fn usual_bytes_are_plain(text: [u8], start: Int, end: Int, at: Int) {
   require is_usual(text, start, end), start <= at < end
   claim is_plain(text, at)
-
-  last_line_is_short(text, start, at)
-  prove fits(text, start, at)
 }
 
 // What the lane for the word at `at` has to work out.
@@ -61,12 +53,6 @@ proof fn lane_is_right(text: [u8], at: Int, word: u32, before: u32) {
   prove every k in -4..4 { byte_in(word, before, k) == text[at + k] }
 
   flag_is_set(word, before)
-  prove every k in 0..4 {
-    if is_plain(text, at + k) {
-      is_number_end(text, at + k)
-        == (byte_in(word, before, k - 1) & 16 != 0 and byte_in(word, before, k) & 16 == 0)
-    }
-  }
 
   prove every i in at..at + 4 {
     if is_plain(text, i) and is_number_end(text, i) {
@@ -89,8 +75,8 @@ proof fn digits_are_right(word: u32, before: u32, k: Int) {
   require byte_in(word, before, k) is '\r' | '\n'
 
   spec digits = digits_ending_in(word, before)
-  claim digits & 255 == (if thousands == '\n' { 0 } else { thousands - '0' }) by { cases k }
-  claim (digits >> 8) & 255 == hundreds - '0' by { cases k }
-  claim (digits >> 16) & 255 == tens - '0' by { cases k }
-  claim digits >> 24 == ones - '0' by { cases k }
+  claim digits & 255 == (if thousands == '\n' { 0 } else { thousands - '0' })
+  claim (digits >> 8) & 255 == hundreds - '0'
+  claim (digits >> 16) & 255 == tens - '0'
+  claim digits >> 24 == ones - '0'
 }

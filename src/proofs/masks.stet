@@ -29,7 +29,7 @@ spec fn before_first(marks: u64) -> u64 { ~marks & (marks -% 1) }
 
 proof fn is_before_first(marks: u64, k: Int) {
   require 0 <= k < marks.trailing_zeros()
-  claim has_bit(before_first(marks), k) by { cases k }
+  claim has_bit(before_first(marks), k)
 }
 
 // The bytes before a block's first fault carry on the usual lines.
@@ -40,18 +40,14 @@ proof fn usual_until_fault(text: [u8], start: Int, at: Int, previous: Kinds, kin
   spec fault = kinds.faults(previous).trailing_zeros()
   claim is_usual(text, start, at + fault)
 
-  prove every k in 0..64 { not has_bit(kinds.feeds & kinds.digits, k) }
   prove kinds.feeds & kinds.digits == 0
-  prove if start < at { fits(text, start, at - 1) }
-  prove if start < at - 1 { fits(text, start, at - 2) }
-  prove not (has_bit(previous.feeds, 63) and has_bit(previous.feeds, 62))
-  prove not (has_bit(previous.feeds, 63) and has_bit(previous.feeds, 61))
+
+  // The LFs of usual lines are far apart, so the last three bytes had one at most.
   prove not (has_bit(previous.feeds, 62) and has_bit(previous.feeds, 61))
   prove (previous.feeds >> 61) is 0 | 1 | 2 | 4
   prove every i in at..at + fault { fits(text, start, i) } by {
     fitting_bit(text, start, at, previous, kinds, i - at)
     is_before_first(kinds.faults(previous), i - at)
-    prove has_bit(kinds.fitting(previous), i - at)
   }
 }
 
@@ -59,12 +55,6 @@ proof fn fitting_bit(text: [u8], start: Int, at: Int, previous: Kinds, kinds: Ki
   require 4 <= start <= at, at + block_size < text.size, 0 <= k < 64
   require previous.comes_before(text, start, at), kinds.describes(text, at)
   claim has_bit(kinds.fitting(previous), k) == fits(text, start, at + k)
-
-  prove has_bit(after(kinds.digits, previous.digits, 1), k) == is_digit_at(text, at + k - 1)
-  prove every distance in 1..6 {
-    has_bit(after(kinds.feeds, previous.feeds, distance), k)
-      == is_feed_at(text, start, at + k - distance)
-  }
 }
 
 spec fn ones_below(mask: u64, end: Int) -> Int {
@@ -75,7 +65,7 @@ spec fn ones_below(mask: u64, end: Int) -> Int {
 
 proof fn one_more_bit(mask: u64, k: Int) {
   require 0 <= k < 63
-  claim ones_below(mask, k + 1) == ones_below(mask, k) + Int(has_bit(mask, k)) by { cases k }
+  claim ones_below(mask, k + 1) == ones_below(mask, k) + Int(has_bit(mask, k))
 }
 
 proof fn number_ends_are_counted(

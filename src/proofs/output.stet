@@ -10,7 +10,5 @@ pub proof fn one_line_each(verdicts: [Verdict]) {
     one_line_each(verdicts[1..])
     a_verdict_reads_back(verdicts[0])
     prove verdicts == [verdicts[0]] + verdicts[1..]
-    prove text_for(verdicts) == label_for(verdicts[0]) + ['\n'] + text_for(verdicts[1..])
-    parts_join(label_for(verdicts[0]), '\n', text_for(verdicts[1..]))
   }
 }

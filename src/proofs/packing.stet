@@ -41,7 +41,7 @@ spec fn lists_bits(row: [u8], byte: Int, end: Int) -> Bool {
 
 proof fn set_bit_is_counted(byte: Int, k: Int) {
   require 0 <= byte < 256, 0 <= k < 8, has_bit(u64(byte), k)
-  claim ones_below(u64(byte), k) < byte.count_ones() <= 8 by { cases k }
+  claim ones_below(u64(byte), k) < byte.count_ones() <= 8
 }
 
 proof fn halves_add_up(filled: u16, k: Int) {
@@ -51,15 +51,11 @@ proof fn halves_add_up(filled: u16, k: Int) {
   spec high = Int(filled >> 8)
   claim if k < 8 {
     has_bit(filled, k) == has_bit(u64(low), k) and ones_below(filled, k) == ones_below(u64(low), k)
-  } by {
-    cases k
   }
 
   claim if k >= 8 {
     has_bit(filled, k) == has_bit(u64(high), k - 8)
       and ones_below(filled, k) == low.count_ones() + ones_below(u64(high), k - 8)
-  } by {
-    cases k
   }
 }
 
@@ -80,8 +76,6 @@ proof fn lane_has_its_numbers(text: [u8], at: Int, end: Int, is_filled: Bool, nu
   spec in_lane = if is_filled { [number] } else { [] }
   claim numbers_in(text, at, end) == in_lane
     or (end < at + 4 and numbers_in(text, at, end).is_empty())
-
-  unfold numbers_in(text, at, end) 5
 }
 
 spec fn are_right_lanes(text: [u8], at: Int, numbers: [Line], filled: u16) -> Bool {

@@ -90,10 +90,7 @@ proof fn last_line_is_short(text: [u8], start: Int, end: Int) {
     first + 3 <= digits_end and end < text.size and text[end] == '\n'
   }
 
-  if start < end {
-    last_line_is_short(text, start, end - 1)
-    prove fits(text, start, end - 1)
-  }
+  if start < end { last_line_is_short(text, start, end - 1) }
 }
 
 // `first..digits_end` has the digits of a usual line, and `end` is its LF.
@@ -102,10 +99,6 @@ proof fn usual_line_meaning(text: [u8], first: Int, digits_end: Int, end: Int) {
   require text[first - 1] == '\n', every at in first..digits_end { is_digit_at(text, at) }
   require end == digits_end or (end == digits_end + 1 and text[digits_end] == '\r')
   claim meaning(text[first..end]) == number_before(text, digits_end)
-
-  digits = text[first..end][0..digits_end - first]
-  scan.meaning_from_runs(text[first..end], 0, digits.size, end - first)
-  unfold value_of_digits(digits, 10) 5
 }
 
 // The numbers that end in some usual lines are just what those lines hold.
@@ -120,14 +113,10 @@ proof fn usual_lines_hold_their_numbers(text: [u8], start: Int, end: Int) {
     at = end - 1
     usual_lines_hold_their_numbers(text, start, at)
     last_line_is_short(text, start, at)
-    prove fits(text, start, at)
     if is_number_end(text, at) {
       feed = if text[at] == '\r' { at + 1 } else { at }
       usual_line_meaning(text, line_start(text, at), at, feed)
       scan.one_more_line(text, line_start(text, at), feed)
-      prove resume_point(text, at) == line_start(text, at) and resume_point(text, end) == feed + 1
-    } else {
-      prove resume_point(text, end) == resume_point(text, at)
     }
   }
 }
