@@ -17,7 +17,15 @@ pub const too_high = Line(max_reading + 1)
 pub const not_a_number = Line(max_reading + 2)
 
 // Returns none for a code.
-pub inline fn Line.reading(self) -> Reading? { Reading.of(u16(self)) }
+pub inline fn Line.reading(self) -> Reading? {
+  // The code and the claims both call this, so a slip here would mislead them alike.
+  claim match result {
+    some(reading) => Int(reading) == Int(self)
+    none => self == too_high or self == not_a_number
+  }
+
+  Reading.of(u16(self))
+}
 
 // What each line of a text holds. The last line doesn't need a line feed.
 pub spec fn lines_in(text: [u8]) -> [Line] {
