@@ -14,7 +14,7 @@
 6. A damaged line is never taken for a reading, and a run that lost input or output never looks like a success.
 
 ## Other rules
-- The tolerance has no default, and may be any whole number from 0 up.
+- The tolerance has no default, and may be any whole number from 0 to 2^63 - 1.
 - Lines end with LF or CR LF, and the last needs no ending. A byte-order mark at the start is dropped.
 - Whitespace around a reading, and leading zeros, are ignored.
 - A blank line or a number with a sign is `invalid`. No line is skipped, so line N of the output is always about line N of the input.

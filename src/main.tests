@@ -63,6 +63,22 @@ test "a wrong command line or a missing file exits with 2" with scenarios {
   })
 }
 
+// No output shows which method ran, so this looks at the options themselves.
+test "the table is the default method" {
+  expect Snap { file: none, tolerance: 10 }.method is :table
+}
+
+test "the largest tolerance is accepted, and a larger one is refused" with scenarios {
+  with_tool(() => {
+    expect run_command("snap -t 9223372036854775807", input: "0\n3000\n")
+      == CommandResult { stdout: "ambiguous\nambiguous\n" }
+    expect run_command("snap -t 9223372036854775808 scan") == CommandResult {
+      exit_code: 2,
+      stderr: "tonesnap: --tolerance is out of range (see --help)\n",
+    }
+  })
+}
+
 test "a reader that goes away ends the tool with 141" with scenarios {
   with_tool(() => {
     process = start_command("snap -t 10 scan")
