@@ -199,7 +199,9 @@ fn Stream.new(take reader: io.Reader, pace: Pace) -> Stream {
 fn Stream.next(edit self) -> Chunk? {
   claim if succeeds { io.Reader.next never failed and io.Reader.fill never failed }
 
-  // Every byte is passed on once and in order, and a chunk only ends where a line does.
+  // Every byte from `Reader.next` is passed on once and in order, and a chunk only ends where a
+  // line does. A claim can't rule out `Reader.skip`, so that's left to the tests.
+  claim never uses files except [io.Reader.fill, io.Reader.next]
   claim if succeeds {
     match result {
       some(chunk) => chunk.text() + @unfinished == old @unfinished + arrived()
