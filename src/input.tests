@@ -1,4 +1,6 @@
+import random
 import system { FakeDisk, FakeStdin }
+import tasks
 
 with Fs, Disk, FileInfo, FileControl = FakeDisk.new(), Stdin = slow_writer()
 
@@ -100,4 +102,62 @@ test "a file is read whole or fails, whatever goes wrong" {
     lines = lines_from("scan", :at_once) catch io.Error(_) { return }
     expect lines == expected
   })
+}
+
+// What another program may do to a scan. Each happens in place, so an open file sees it.
+type Change = append | cut_short | overwrite_line | insert_line | remove_line | replace_all
+
+// A scan's lines. The smudges between the readings are quick to parse.
+fn random_scan(edit rng: random.Rng, size: Int) -> List<Text> {
+  smudge = "x".repeat(495)
+  List.filled_by(size / 500, _ => "{smudge}\n{rng.between(670, 999)}\n")
+}
+
+fn Change.apply(self, edit lines: List<Text>, edit rng: random.Rng) {
+  at = rng.below(lines.size)
+  match self {
+    :append => lines.append(random_scan(edit rng, rng.between(500, 50_000)))
+    :cut_short => lines.truncate(at)
+    :overwrite_line => lines[at] = "7".repeat(lines[at].size - 1) + "\n"
+    :insert_line => lines.insert(at, "1514\n")
+    :remove_line => _ = lines.remove(at)
+    :replace_all => lines = random_scan(edit rng, rng.between(500, 1000 * lines.size))
+  }
+}
+
+// Reads the scan, and gives it these contents once its first batch has been passed on.
+fn lines_while_changing(path: Path?, changed: Str) -> List<Line> {
+  cores.at_most(1)  // Or the whole scan could be read ahead of the change.
+  fold(
+    path,
+    :at_once,
+    List<Line>(),
+    lines => lines,
+    (edit all, take lines) => {
+      if all.is_empty() {
+        _ = tasks.sleep(1s)
+        file = io.open_to_write("scan")
+        file.write_at(0, changed)
+        file.resize(changed.size)
+      }
+
+      all.append(lines)
+    },
+  )
+}
+
+test "a file that changes gives the lines that it had, or fails" (seed: u64, change: Change) {
+  var rng = random.new(seed)
+  var lines = random_scan(edit rng, each(20_000, 2 * piece_size + 20_000))
+  original = lines.join("")
+  io.save("scan", original)
+  change.apply(edit lines, edit rng)
+
+  found = lines_while_changing("scan", lines.join("")) catch io.Error(_) {
+    expect change is not :append  // A scan that's still being logged can be read.
+    return
+  }
+
+  is_original = found == scan.parse(original)
+  expect is_original
 }
