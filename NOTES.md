@@ -20,5 +20,5 @@
 - A blank line or a number with a sign is `invalid`. No line is skipped, so line N of the output is always about line N of the input.
 - After invalid lines, `snap` names the first and counts them all on standard error.
 - `snap` answers each line from a terminal or a pipe without waiting for the next.
-- A file is read up to the size that it had when it was opened. If it becomes shorter, the run fails.
+- A file is read up to the size that it had when it was opened. If it becomes shorter, or is written over or touched, the run fails with exit code 2, and the verdicts that it printed can't be trusted. Adding lines to its end is fine, and so is renaming or removing it.
 - `compare` times every line of the scan, including any that are invalid or out of range.

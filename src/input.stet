@@ -5,6 +5,7 @@ part proofs/input
 import cores
 import io
 import ./scan { Line, is_line_start, lines_in }
+import ./snapshot { Snapshot }
 
 const byte_order_mark: [u8; 3] = [0xef, 0xbb, 0xbf]
 
@@ -37,8 +38,10 @@ pub inline fn fold<S: Owned, R: Copy + Owned, E: Copy>(
   work: concurrent fn(take List<Line>) -> R,
   add: concurrent fn(edit S, take R) fails E | io.Error,
 ) -> S fails E | io.Error {
-  match take open(path) {
-    :large_file(file, size) => {
+  source = open(path)
+  total = match source {
+    :file(file, Snapshot { size, .. }) if size > piece_size => {
+      // Each core reads its own pieces of a large file.
       cores.at_most(most_cores_for_file)
       cores.fold_stream(
         Pieces { size },
@@ -49,11 +52,11 @@ pub inline fn fold<S: Owned, R: Copy + Owned, E: Copy>(
         add,
       ).0
     }
-    :stream(reader) => {
+    else => {
       // A short file is done sooner than a thread can start.
-      cores.at_most(if reader.size() is none { most_cores_for_stream } else { 1 })
+      cores.at_most(if source is :file(_, _) { 1 } else { most_cores_for_stream })
       cores.fold_stream(
-        Stream(reader, pace),
+        Stream(source.reader(), pace),
         Stream.next,
         :in_order,
         initial,
@@ -62,20 +65,32 @@ pub inline fn fold<S: Owned, R: Copy + Owned, E: Copy>(
       ).0
     }
   }
+
+  source.check_unchanged()
+  total
 }
 
-// Each core reads its own pieces of a large file. Anything else is read in order.
-type Source = large_file(io.File, size: Size) | stream(io.Reader)
+// `special` is anything with a name that isn't a regular file, such as a named pipe.
+type Source = file(io.File, Snapshot) | special(io.File) | stdin
 
 fn open(path: Path?) -> Source {
   opened: io.File? = if path is some(named) { io.open(named) } else { io.open_stdin() }
-  file = take opened else return :stream(io.stdin())
+  file = take opened else return :stdin
   stat = file.stat()
-  if stat.kind is :file and stat.size > piece_size {
-    :large_file(file, Size(stat.size))
-  } else {
-    :stream(file.into_reader())
+  if stat.kind is not :file { return :special(file) }
+  at_start = Snapshot(file, stat)
+  :file(file, at_start)
+}
+
+fn Source.reader(self) -> io.Reader {
+  match self {
+    :file(file, _) | :special(file) => file.reader()
+    :stdin => io.stdin()
   }
+}
+
+fn Source.check_unchanged(self) {
+  if self is :file(file, at_start) { at_start.check(file) }
 }
 
 type Pieces { size: Size, at: Size = 0 }

@@ -138,6 +138,7 @@ fn main() -> u8 {
   }
 
   claim if result == 0 { input.open never failed and input.Stream.new never failed }
+  claim if result == 0 { input.Source.check_unchanged never failed }
   claim if result == 0 { run_snap never failed and run_compare never failed }
 
   command = cli.read<Command>("tonesnap") catch e { return cli.report(e) }

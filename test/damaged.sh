@@ -49,13 +49,14 @@ yes 884 | head -n 5000000 > shrinking
 echo 2 | cmp - code
 echo 885 | cmp - out
 
-# The scan is copied over in the same way, by a longer one, so no read comes up short.
+# A longer scan is written over this one. Unlike cp, that never empties it, so no read is short.
 yes 1514 | head -n 2000000 > replaced
 yes 670 | head -n 3000000 > other
 echo 0 > code
 { "$PROGRAM" snap -t 1 replaced 2> err || echo $? > code; } | {
   read -r first_verdict
-  cp other replaced
+  cat other 1<> replaced
   cat > /dev/null
 }
 echo 2 | cmp - code
+grep -qF 'it has changed' err
