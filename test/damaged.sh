@@ -60,3 +60,28 @@ echo 0 > code
 }
 echo 2 | cmp - code
 grep -qF 'it has changed' err
+
+# Once a script has read a heading, the rest of its file can only be read in order, like a pipe.
+snap_after_heading() {
+  read -r heading
+  "$PROGRAM" snap -t 1
+}
+
+{ echo tone; yes 884 | head -n 2000000; } > headed
+snap_after_heading < headed | uniq -c | awk '{ print $1, $2 }' > out
+echo 2000000 885 | cmp - out
+
+echo 0 > code
+{ snap_after_heading < headed 2> err || echo $? > code; } | {
+  read -r first_verdict
+  : > headed
+  { echo "$first_verdict"; cat; } | uniq > out
+}
+echo 2 | cmp - code
+echo 885 | cmp - out
+
+# It mustn't go on reading its own verdicts. If it does, the limit on a file's size stops it with 3.
+{ echo tone; yes 884 | head -n 500000; } > headed
+code=0
+(ulimit -f 50000; snap_after_heading < headed >> headed 2> err) || code=$?
+[ "$code" = 2 ]
