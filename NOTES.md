@@ -21,4 +21,5 @@
 - After invalid lines, `snap` names the first and counts them all on standard error.
 - `snap` answers each line from a terminal or a pipe without waiting for the next.
 - A file is read up to the size that it had when it was opened. If it becomes shorter, or is written over or touched, the run fails with exit code 2, and the verdicts that it printed can't be trusted. Adding lines to its end is fine, and so is renaming or removing it.
+- If standard input is a file that has been partly read, as by a script that skips a heading, or is open for writing too, then adding to it also fails the run. That needs /dev/stdin, without which no change to such a file is noticed.
 - `compare` times every line of the scan, including any that are invalid or out of range.

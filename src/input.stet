@@ -39,25 +39,33 @@ pub inline fn fold<S: Owned, R: Copy + Owned, E: Copy>(
   add: concurrent fn(edit S, take R) fails E | io.Error,
 ) -> S fails E | io.Error {
   source = open(path)
-  total = match source {
+  match source {
     :file(file, Snapshot { size, .. }) if size > piece_size => {
       // Each core reads its own pieces of a large file.
       cores.at_most(most_cores_for_file)
-      cores.fold_stream(
+      (total, _) = cores.fold_stream(
         Pieces { size },
         Pieces.next,
         :in_order,
         initial,
         ((start, end)) => work(parse_piece(file, size, start, end)),
         add,
-      ).0
+      )
+
+      source.check_unchanged()
+      total
     }
     else => {
       // A short file is done sooner than a thread can start.
       cores.at_most(if source is :file(_, _) { 1 } else { most_cores_for_stream })
       cores.fold_stream(
         Stream(source.reader(), pace),
-        Stream.next,
+        (edit stream) => {
+          // Checking after every read also stops a run that's adding to its own input.
+          chunk = stream.next()
+          source.check_unchanged()
+          chunk
+        },
         :in_order,
         initial,
         chunk => work(chunk.parse()),
@@ -65,32 +73,47 @@ pub inline fn fold<S: Owned, R: Copy + Owned, E: Copy>(
       ).0
     }
   }
-
-  source.check_unchanged()
-  total
 }
 
-// `special` is anything with a name that isn't a regular file, such as a named pipe.
-type Source = file(io.File, Snapshot) | special(io.File) | stdin
+type Source =
+  | file(io.File, Snapshot)
+  | special(io.File)       // Anything else with a name, such as a named pipe.
+  | rest_of_file(io.Stat)  // Standard input that has been partly read, or is open for writing too.
+  | stdin                  // A pipe or a terminal.
+
+const stdin_path: Path = "/dev/stdin"
 
 fn open(path: Path?) -> Source {
   opened: io.File? = if path is some(named) { io.open(named) } else { io.open_stdin() }
-  file = take opened else return :stdin
+  file = take opened else return open_in_order()
   stat = file.stat()
   if stat.kind is not :file { return :special(file) }
   at_start = Snapshot(file, stat)
   :file(file, at_start)
 }
 
+// Standard input is taken for a pipe if the system won't say what it is.
+fn open_in_order() -> Source {
+  found = io.stat(stdin_path) catch io.Error { reason: :denied, .. } { none }
+  if found is some(stat) and stat.kind is :file { :rest_of_file(stat) } else { :stdin }
+}
+
 fn Source.reader(self) -> io.Reader {
   match self {
     :file(file, _) | :special(file) => file.reader()
-    :stdin => io.stdin()
+    :rest_of_file(_) | :stdin => io.stdin()
   }
 }
 
 fn Source.check_unchanged(self) {
-  if self is :file(file, at_start) { at_start.check(file) }
+  match self {
+    :file(file, at_start) => at_start.check(file)
+    // Its offset is unknown, so a read can't be stopped at its old size, and it mustn't even grow.
+    :rest_of_file(at_start) => if io.stat(stdin_path) != at_start {
+      fail io.error(stdin_path, :changed)
+    }
+    :special(_) | :stdin => {}
+  }
 }
 
 type Pieces { size: Size, at: Size = 0 }
