@@ -1,5 +1,6 @@
 // Notices when another program changes a scan, other than by adding lines to its end.
 import io
+import tasks
 
 // What a regular file was like when it was opened. `tail` is its last bytes.
 pub type Snapshot { pub readonly size: Size, stat: io.Stat, tail: List<u8>? }
@@ -11,12 +12,19 @@ pub fn Snapshot.new(file: io.File, stat: io.Stat) -> Snapshot {
   Snapshot { size, stat, tail: bytes_before(file, size) }
 }
 
+pub fn Snapshot.check(self, file: io.File) {
+  if @matches(file) { return }
+
+  // Adding a line sets the file's time just before its size, so let any such write finish.
+  _ = tasks.sleep(100ms)
+  if not @matches(file) { fail file.error(:changed) }
+}
+
 // A file that has grown may have been added to or written afresh. If it was added to, its old tail
 // is still in the same place. Comparing all of it would take a second pass over every scan.
-pub fn Snapshot.check(self, file: io.File) {
+fn Snapshot.matches(self, file: io.File) -> Bool {
   now = file.stat()
-  has_only_grown = now.size > @size and bytes_before(file, @size) == @tail
-  if now != @stat and not has_only_grown { fail file.error(:changed) }
+  now == @stat or (now.size > @size and bytes_before(file, @size) == @tail)
 }
 
 // Returns none if the file ends too soon.
