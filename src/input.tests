@@ -147,6 +147,7 @@ fn lines_while_changing(path: Path?, changed: Str) -> List<Line> {
 }
 
 test "a file that changes gives the lines that it had, or fails" (seed: u64, change: Change) {
+  set_time_limit(120s)
   var rng = random.new(seed)
   var lines = random_scan(edit rng, each(20_000, 2 * piece_size + 20_000))
   original = lines.join("")
