@@ -5,7 +5,7 @@
 import extra/timing
 import ./scan { Line }
 import ./snapper { Method, Snapper }
-import ./tones { Tolerance }
+import ./tones { Choice }
 
 // About as many lines as `snap` gets from a pipe at once. Timing a whole file in one call would
 // mostly measure the allocation of its verdicts.
@@ -13,18 +13,14 @@ const batch_size = 16_384
 
 const fewest_rounds = 25
 
-pub type Methods { tolerance: Tolerance, by_table: Snapper, by_search: Snapper }
-  claim @by_table.method() is :table and @by_table.tolerance() == @tolerance
-  claim @by_search.method() is :search and @by_search.tolerance() == @tolerance
+pub type Methods { choice: Choice, by_table: Snapper, by_search: Snapper }
+  claim @by_table.method() is :table and @by_table.choice() == @choice
+  claim @by_search.method() is :search and @by_search.choice() == @choice
 
-pub fn Methods.new(tolerance: Tolerance) -> Methods {
-  claim result.tolerance == tolerance
+pub fn Methods.new(choice: Choice) -> Methods {
+  claim result.choice == choice
 
-  Methods {
-    tolerance,
-    by_table: Snapper(:table, tolerance),
-    by_search: Snapper(:search, tolerance),
-  }
+  Methods { choice, by_table: Snapper(:table, choice), by_search: Snapper(:search, choice) }
 }
 
 // The time that a line took by each method.
@@ -90,7 +86,7 @@ pub fn Trial.finish(self, methods: Methods) -> Times {
     )
   }
 
-  Times { by_table, by_search, table_setup: time_setup(methods.tolerance) }
+  Times { by_table, by_search, table_setup: time_setup(methods.choice) }
 }
 
 fn line_case(name: Str, take samples_ns: List<F64>) -> timing.Case {
@@ -116,13 +112,13 @@ fn case_for(report: timing.Report, method: Method) -> timing.Case {
   report.get(method.name) else panic("both methods were timed")
 }
 
-fn time_setup(tolerance: Tolerance) -> timing.Case {
+fn time_setup(choice: Choice) -> timing.Case {
   claim before Snapper.new(method, _) { method is :table }
 
-  tolerances = timing.inputs([tolerance])
+  choices = timing.inputs([choice])
   options = timing.Options { rounds: 7, time_per_case: 500us }
   report = timing.run(options, (edit bench) => {
-    bench.time("setup", tolerances, chosen => Snapper(:table, chosen))
+    bench.time("setup", choices, chosen => Snapper(:table, chosen))
   })
 
   report.get("setup") else panic("the setup was timed")

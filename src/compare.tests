@@ -1,3 +1,7 @@
+import ./tones
+
+const usual: Choice = [10; tones.tone_count]
+
 // A case whose every round took this long for a batch of 1,000 lines.
 fn steady(ns: F64) -> timing.Case {
   timing.Case {
@@ -37,7 +41,7 @@ test "each time is filed under its own method" {
     trial.add(List.filled(size, Line(885)), Round { table_ns: 1.0, search_ns: 2.0 })
   }
 
-  times = trial.finish(Methods(10))
+  times = trial.finish(Methods(usual))
   expect [times.by_table, times.by_search, times.table_setup].map(case => case.name)
     == ["table", "search", "setup"]
   expect times.by_table.mean_input_size == 8193.0 and times.by_search.mean_input_size == 8193.0
@@ -51,7 +55,7 @@ test "a long scan isn't kept, and its times are the medians of its rounds" {
 
   expect trial.lines.is_empty()
 
-  lines = trial.finish(Methods(10)).summary().lines().map(line => copy line)
+  lines = trial.finish(Methods(usual)).summary().lines().map(line => copy line)
   expect lines[0].starts_with("table   12.00 ns") and lines[1].starts_with("search  36.00 ns")
   expect lines[2] == "Once built, the table is 3.0 times as fast as the search."
 }
@@ -59,7 +63,7 @@ test "a long scan isn't kept, and its times are the medians of its rounds" {
 test "a round credits each method with its own two turns" {
   // The table takes 10 and then 30 ns, and the search takes 100 and then 300.
   for now in [0, 10, 110, 1000, 1300, 1330] { FineClock.nanos.answer_next(now) }
-  expect Methods(10).time_round([885, 1507, 500, 3001])
+  expect Methods(usual).time_round([885, 1507, 500, 3001])
     == Round { table_ns: 10.0, search_ns: 100.0 }
-  expect Methods(10).time_round([]) is none
+  expect Methods(usual).time_round([]) is none
 }

@@ -2,27 +2,26 @@
 must not panic
 
 import ./scan { Line, line_value_count }
-import ./search
-import ./tones { Tolerance, Verdict }
+import ./search { Search }
+import ./tones { Choice, Verdict }
 
-// The verdicts for one tolerance.
-pub type Table { pub readonly tolerance: Tolerance, verdicts: [Verdict; line_value_count] }
-  claim every line in 0..line_value_count {
-    @verdicts[line] == search.judge(Line(line), @tolerance)
-  }
+// The verdicts for one choice of tones and tolerances.
+pub type Table { pub readonly source: Search, verdicts: [Verdict; line_value_count] }
+  claim every line in 0..line_value_count { @verdicts[line] == @source.judge(Line(line)) }
 
-pub fn Table.new(tolerance: Tolerance) -> Table {
-  claim result.tolerance == tolerance
+pub fn Table.new(choice: Choice) -> Table {
+  claim result.source.choice == choice
 
+  source = Search(choice)
   var verdicts = [Verdict(0); line_value_count]
-  for line in 0..verdicts.size { verdicts[line] = search.judge(Line(line), tolerance) }
-  Table { tolerance, verdicts }
+  verdicts.copy_from(source.judge_all(List.filled_by(line_value_count, line => Line(line))))
+  Table { source, verdicts }
 }
 
 pub fn Table.judge_all(self, lines: [Line]) -> List<Verdict> {
   claim result.size == lines.size
-  claim every i, line in lines { result[i] == search.judge(line, @tolerance) }
-  claim search.snap never called  // Or `compare` would time the search under both names.
+  claim every i, line in lines { result[i] == @source.judge(line) }
+  claim Search.snap never called  // Or `compare` would time the search under both names.
 
   // Going by eights lets the compiler unroll the inner loop, which is then twice as fast.
   var verdicts = List.filled(lines.size, Verdict(0)), at: Size = 0

@@ -1,6 +1,9 @@
+import ./tones { Tolerance, tone_count }
+
 fn expect_agreement(tolerance: Tolerance) {
+  choice: Choice = [tolerance; tone_count]
   lines = List.filled_by(line_value_count, line => Line(line))
-  expect Table(tolerance).judge_all(lines) == search.judge_all(lines, tolerance)
+  expect Table(choice).judge_all(lines) == Search(choice).judge_all(lines)
 }
 
 test "the table agrees with the search on every reading" {

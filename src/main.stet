@@ -9,7 +9,7 @@ import ./input
 import ./scan { Line }
 import ./snapper { Method, Snapper }
 import ./tally { Tally }
-import ./tones { Tolerance }
+import ./tones { Tolerance, tone_count }
 
 // Snaps measured access tones to the standard ones. Every frequency is a whole number of tenths of
 // a hertz, so 885 is 88.5 Hz.
@@ -57,7 +57,8 @@ fn deliver(done: Batch, edit total: Tally) {
 // An invalid line gets a verdict like any other, and only fails the run once all are written.
 fn run_snap(options: Snap) {
   claim before Snapper.snap_all(running, _) {
-    running.method() == options.method and running.tolerance() == options.tolerance
+    running.method() == options.method
+      and every tolerance in running.choice() { tolerance == options.tolerance }
   }
 
   // Nothing but verdicts is printed.
@@ -69,7 +70,7 @@ fn run_snap(options: Snap) {
     any input.fold<Tally> returned total { check_lines(total) returned _ }
   }
 
-  snapper = Snapper(options.method, options.tolerance)
+  snapper = Snapper(options.method, [options.tolerance; tone_count])
   counts = input.fold(
     options.file?.path(),
     :at_once,
@@ -90,9 +91,11 @@ fn check_lines(counts: Tally) {
 }
 
 fn run_compare(options: Compare) {
-  claim before compare.Methods.new(tolerance) { tolerance == options.tolerance }
+  claim before compare.Methods.new(choice) {
+    every tolerance in choice { tolerance == options.tolerance }
+  }
 
-  methods = compare.Methods(options.tolerance)
+  methods = compare.Methods([options.tolerance; tone_count])
   (trial, counts) = input.fold(
     options.file?.path(),
     :in_full_pieces,

@@ -116,8 +116,9 @@ test "the whole output matches the model" (
 ) with scenarios {
   ending = if has_crlf { "\r\n" } else { "\n" }
   text = readings.map(reading => "{reading}").join(ending)
+  in_use = model.all_at(tolerance)
   expected = readings.map(reading => {
-    if reading > 3000 { "out-of-range\n" } else { "{model.verdict(reading, tolerance)}\n" }
+    if reading > 3000 { "out-of-range\n" } else { "{model.verdict(reading, in_use)}\n" }
   })
 
   with_tool(() => {

@@ -7,13 +7,19 @@ const tones_in_hertz = """
   150.0
   """
 
-const tones: List<Int> = tones_in_hertz.words()
+pub const tones: List<Int> = tones_in_hertz.words()
   .map(word => word.replace(".", "").to_int() else panic("a tone is a number"))
+  .sorted()
 
-pub fn verdict(reading: Int, tolerance: Int) -> Text {
-  match tones.filter(tone => (tone - reading).abs() <= tolerance) {
+// A tone that's in use.
+pub data Used { tone: Int, tolerance: Int }
+
+pub fn all_at(tolerance: Int) -> List<Used> { tones.map(tone => Used { tone, tolerance }) }
+
+pub fn verdict(reading: Int, in_use: [Used]) -> Text {
+  match in_use.filter(used => (used.tone - reading).abs() <= used.tolerance) {
     [] => "unmatched"
-    [tone] => "{tone}"
+    [used] => "{used.tone}"
     else => "ambiguous"
   }
 }

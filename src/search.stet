@@ -1,63 +1,90 @@
 // Snaps readings by a binary search of the sorted tones.
 must not panic
 
+part gaps
+
 import ./scan { Line, too_high }
 import ./tones {
-  Reading, Tolerance, Verdict, ambiguous, invalid, is_near, is_right, max_reading, out_of_range,
-  standard, tone_count, unmatched,
+  Choice, Reading, Tolerance, Verdict, ambiguous, invalid, is_near, is_right, max_reading,
+  out_of_range, standard, tone_count, unmatched,
 }
 
-pub fn snap(reading: Reading, tolerance: Tolerance) -> Verdict {
-  claim is_right(result, reading, tolerance)
+// `shared_tolerance` is set if every standard tone is in use, with that same tolerance.
+pub type Search { pub readonly choice: Choice, gaps: Gaps, shared_tolerance: Tolerance? }
+  claim if @shared_tolerance is not none {
+    every tolerance in @choice { tolerance == @shared_tolerance }
+  }
 
-  // Nobody is given a tone that's too far from what they measured, or a guess between two tones.
-  claim if result.tone() is some(tone) { (Int(tone) - reading).abs() <= tolerance }
+pub fn Search.new(choice: Choice) -> Search {
+  claim result.choice == choice
+
+  is_shared = choice.all(tolerance => tolerance == choice[0])
+  Search { choice, gaps: Gaps(choice), shared_tolerance: if is_shared { choice[0] } else { none } }
+}
+
+pub fn Search.snap(self, reading: Reading) -> Verdict {
+  claim is_right(result, reading, @choice)
+
+  // Nobody is given a tone that they don't use or that's too far from what they measured, or a
+  // guess between two tones.
+  claim if result.tone() is some(tone) {
+    @choice[Int(result)] is some(tolerance) and (Int(tone) - reading).abs() <= tolerance
+  }
+
   claim every a in 0..tone_count, b in 0..tone_count {
-    if a != b and is_near(a, reading, tolerance) and is_near(b, reading, tolerance) {
+    if a != b and is_near(a, reading, @choice) and is_near(b, reading, @choice) {
       result == ambiguous
     }
   }
 
-  // The tones within tolerance are neighbors in the list, so the first two settle the verdict.
-  first = standard.partition_point(tone => Int(tone) < Int(reading) - tolerance)
-  if not is_reached(first, reading, tolerance) { return unmatched }
-  if is_reached(first + 1, reading, tolerance) { return ambiguous }
-  Verdict(first)
+  @gaps.verdict(Gap(standard.partition_point(tone => tone < reading)), reading)
 }
 
-// Whether there's a tone at this position that isn't too far above the reading.
-fn is_reached(position: Size, reading: Reading, tolerance: Tolerance) -> Bool {
-  position < tone_count and Int(standard[position]) - reading <= tolerance
-}
-
-pub fn judge(line: Line, tolerance: Tolerance) -> Verdict {
-  if line.reading() is some(reading) { return snap(reading, tolerance) }
+pub fn Search.judge(self, line: Line) -> Verdict {
+  if line.reading() is some(reading) { return @snap(reading) }
   if line == too_high { out_of_range } else { invalid }
 }
 
 const lane_count = 64
 
 // Gives the same verdicts as `judge`, but searches for many lines at once, one in each lane.
-pub simd fn judge_all(lines: [Line], tolerance: Tolerance) -> List<Verdict> {
+pub simd fn Search.judge_all(self, lines: [Line]) -> List<Verdict> {
   claim result.size == lines.size
-  claim every i, line in lines { result[i] == judge(line, tolerance) }
+  claim every i, line in lines { result[i] == @judge(line) }
 
   var verdicts = List.filled(lines.size, Verdict(0)), at: Size = 0
   while at + lane_count <= lines.size {
     var row = [Line(0); lane_count]
     for k in 0..lane_count { row[k] = lines[at + k] }
-    for k in 0..lane_count { verdicts[at + k] = judge_in_lane(row[k], tolerance) }
+    if @shared_tolerance is some(tolerance) {
+      for k in 0..lane_count { verdicts[at + k] = @judge_by_neighbors(row[k], tolerance) }
+    } else {
+      for k in 0..lane_count { verdicts[at + k] = @judge_in_lane(row[k]) }
+    }
 
     at += lane_count
   }
 
-  for i in at..lines.size { verdicts[i] = judge(lines[i], tolerance) }
+  for i in at..lines.size { verdicts[i] = @judge(lines[i]) }
   verdicts
 }
 
 // The same binary search as `snap`, with no branches.
-inline fn judge_in_lane(line: Line, tolerance: Tolerance) -> Verdict {
-  claim result == judge(line, tolerance)
+inline fn Search.judge_in_lane(self, line: Line) -> Verdict {
+  claim result == @judge(line)
+
+  reading = Reading(min(u16(line), max_reading))
+  var verdict = @gaps.verdict(Gap(count_below(reading)), reading)
+  if line == too_high { verdict = out_of_range }
+  if line > too_high { verdict = invalid }
+  verdict
+}
+
+// With a shared tolerance, the tones within it are neighbors in the list, so the first two settle
+// the verdict. That takes about a fifth less time than `judge_in_lane`.
+inline fn Search.judge_by_neighbors(self, line: Line, tolerance: Tolerance) -> Verdict {
+  proved require @shared_tolerance == tolerance
+  claim result == @judge(line)
 
   // This fits a lane, and is already enough to reach every tone from any reading.
   reach = Reading(min(tolerance, max_reading))

@@ -3,20 +3,20 @@ must not panic
 
 import ./lookup
 import ./scan { Line, too_high }
-import ./search
-import ./tones { Tolerance, Verdict, invalid, is_right, out_of_range }
+import ./search { Search }
+import ./tones { Choice, Verdict, invalid, is_right, out_of_range }
 
 pub type Method = table | search
 
-// A method that's ready to run at one tolerance.
-pub type Snapper = by_table(lookup.Table) | by_search(Tolerance)
+// A method that's ready to run with one choice of tones and tolerances.
+pub type Snapper = by_table(lookup.Table) | by_search(Search)
 
-pub fn Snapper.new(method: Method, tolerance: Tolerance) -> Snapper {
-  claim result.method() == method and result.tolerance() == tolerance
+pub fn Snapper.new(method: Method, choice: Choice) -> Snapper {
+  claim result.method() == method and result.choice() == choice
 
   match method {
-    :table => :by_table(lookup.Table(tolerance))
-    :search => :by_search(tolerance)
+    :table => :by_table(lookup.Table(choice))
+    :search => :by_search(Search(choice))
   }
 }
 
@@ -27,10 +27,10 @@ pub fn Snapper.method(self) -> Method {
   }
 }
 
-pub spec fn Snapper.tolerance(self) -> Int {
+pub spec fn Snapper.choice(self) -> Choice {
   match self {
-    :by_table(verdicts) => verdicts.tolerance
-    :by_search(tolerance) => tolerance
+    :by_table(verdicts) => verdicts.source.choice
+    :by_search(finder) => finder.choice
   }
 }
 
@@ -39,7 +39,7 @@ pub fn Snapper.snap_all(self, lines: [Line]) -> List<Verdict> {
   claim result.size == lines.size
   claim every i, line in lines {
     if line.reading() is some(reading) {
-      is_right(result[i], reading, @tolerance())
+      is_right(result[i], reading, @choice())
     } else {
       result[i] == if line == too_high { out_of_range } else { invalid }
     }
@@ -47,10 +47,10 @@ pub fn Snapper.snap_all(self, lines: [Line]) -> List<Verdict> {
 
   // The verdicts can't show which method gave them, so this says that it's the one that's named.
   claim lookup.Table.judge_all.calls.size == Int(@method() is :table)
-  claim search.judge_all.calls.size == Int(@method() is :search)
+  claim Search.judge_all.calls.size == Int(@method() is :search)
 
   match self {
     :by_table(verdicts) => verdicts.judge_all(lines)
-    :by_search(tolerance) => search.judge_all(lines, tolerance)
+    :by_search(finder) => finder.judge_all(lines)
   }
 }

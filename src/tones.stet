@@ -19,6 +19,9 @@ pub const standard: [u16; tone_count] = [
   2541,
 ]
 
+// For each tone in `standard`, its tolerance, or none if it isn't in use.
+pub type Choice = [Tolerance?; tone_count]
+
 // The position in `standard` of the tone that a line is snapped to, or one of the four codes below.
 // It's a number and not a variant, so that it can index a table and fill a vector's lane. It's
 // distinct so that it can't be taken for a position or a frequency by mistake.
@@ -26,7 +29,7 @@ pub type Verdict = distinct u8 where it < verdict_count
 
 pub const verdict_count = tone_count + 4
 
-pub const ambiguous = Verdict(tone_count)         // Two or more tones are within tolerance.
+pub const ambiguous = Verdict(tone_count)         // Two or more tones in use are within tolerance.
 pub const unmatched = Verdict(tone_count + 1)     // None is.
 pub const out_of_range = Verdict(tone_count + 2)  // The line is a number above max_reading.
 pub const invalid = Verdict(tone_count + 3)       // The line isn't a number.
@@ -36,21 +39,23 @@ pub fn Verdict.tone(self) -> u16? {
   if Int(self) < tone_count { standard[Int(self)] } else { none }
 }
 
-pub spec fn is_near(tone: Int, reading: Int, tolerance: Int) -> Bool {
-  0 <= tone < tone_count and reading - tolerance <= standard[tone] <= reading + tolerance
+pub spec fn is_near(tone: Int, reading: Int, choice: Choice) -> Bool {
+  0 <= tone < tone_count
+    and choice[tone] is some(tolerance)
+    and reading - tolerance <= standard[tone] <= reading + tolerance
 }
 
 // Whether this is the verdict that a reading should get. Both methods are proved against this.
-pub spec fn is_right(verdict: Verdict, reading: Int, tolerance: Int) -> Bool {
+pub spec fn is_right(verdict: Verdict, reading: Int, choice: Choice) -> Bool {
   if Int(verdict) < tone_count {
-    every tone in 0..tone_count { is_near(tone, reading, tolerance) == (tone == Int(verdict)) }
+    every tone in 0..tone_count { is_near(tone, reading, choice) == (tone == Int(verdict)) }
   } else if verdict == ambiguous {
     any low in 0..tone_count {
       any high in low + 1..tone_count {
-        is_near(low, reading, tolerance) and is_near(high, reading, tolerance)
+        is_near(low, reading, choice) and is_near(high, reading, choice)
       }
     }
   } else {
-    verdict == unmatched and every tone in 0..tone_count { not is_near(tone, reading, tolerance) }
+    verdict == unmatched and every tone in 0..tone_count { not is_near(tone, reading, choice) }
   }
 }
