@@ -1,15 +1,17 @@
 // The command line, and the exit codes.
 must be proved
 
+import arrays
 import cli
 import io
+import ./allowance
 import ./batch { Batch }
 import ./compare
 import ./input
 import ./scan { Line }
 import ./snapper { Method, Snapper }
 import ./tally { Tally }
-import ./tones { Tolerance, tone_count }
+import ./tones { Choice, standard }
 
 // Snaps measured access tones to the standard ones. Every frequency is a whole number of tenths of
 // a hertz, so 885 is 88.5 Hz.
@@ -19,24 +21,32 @@ type Command =
 
 data Snap {
   file: cli.FileOrDash?,    // one reading on each line (default: standard input)
-  tolerance: Tolerance,     // how far a reading may be from its tone
+  tolerance: Text,          // how far a reading may be from its tone, as 10 or 1.5%
   method: Method = :table,  // how to find the tone
 }
 
 data Compare {
   file: cli.FileOrDash?,  // one reading on each line (default: standard input)
-  tolerance: Tolerance,   // how far a reading may be from its tone
+  tolerance: Text,        // how far a reading may be from its tone, as 10 or 1.5%
 }
 
 Command is cli.Cli
 
 Snap is cli.Cli {
-  file as "FILE", tolerance as "-t --tolerance TENTHS", method as "-m --method"
+  file as "FILE", tolerance as "-t --tolerance AMOUNT", method as "-m --method"
 }
 
-Compare is cli.Cli { file as "FILE", tolerance as "-t --tolerance TENTHS" }
+Compare is cli.Cli { file as "FILE", tolerance as "-t --tolerance AMOUNT" }
 
 type Failure = invalid_lines(count: Int, first: Int) | no_readings | write_failed(io.Error)
+
+fn choose(tolerance: Str) -> Choice {
+  allowed = allowance.parse(tolerance) catch e {
+    fail cli.invalid("tonesnap", "--tolerance {e.message}")
+  }
+
+  arrays.map(standard, tone => some(allowed.for_tone(tone)))
+}
 
 fn write(bytes: [u8]) {
   io.write_stdout(bytes) catch e { fail Failure.write_failed(e) }
@@ -57,8 +67,7 @@ fn deliver(done: Batch, edit total: Tally) {
 // An invalid line gets a verdict like any other, and only fails the run once all are written.
 fn run_snap(options: Snap) {
   claim before Snapper.snap_all(running, _) {
-    running.method() == options.method
-      and every tolerance in running.choice() { tolerance == options.tolerance }
+    running.method() == options.method and choose(options.tolerance) returned running.choice()
   }
 
   // Nothing but verdicts is printed.
@@ -70,7 +79,7 @@ fn run_snap(options: Snap) {
     any input.fold<Tally> returned total { check_lines(total) returned _ }
   }
 
-  snapper = Snapper(options.method, [options.tolerance; tone_count])
+  snapper = Snapper(options.method, choose(options.tolerance))
   counts = input.fold(
     options.file?.path(),
     :at_once,
@@ -91,11 +100,9 @@ fn check_lines(counts: Tally) {
 }
 
 fn run_compare(options: Compare) {
-  claim before compare.Methods.new(choice) {
-    every tolerance in choice { tolerance == options.tolerance }
-  }
+  claim before compare.Methods.new(choice) { choose(options.tolerance) returned choice }
 
-  methods = compare.Methods([options.tolerance; tone_count])
+  methods = compare.Methods(choose(options.tolerance))
   (trial, counts) = input.fold(
     options.file?.path(),
     :in_full_pieces,
@@ -148,6 +155,7 @@ fn main() -> u8 {
   run(command) catch e {
     return match e {
       Failure(failure) => report(failure)
+      cli.Error(mistake) => cli.report(mistake)
       io.Error(reason) => io.report(2, "tonesnap: {reason}")
     }
   }

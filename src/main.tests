@@ -65,7 +65,7 @@ test "a wrong command line or a missing file exits with 2" with scenarios {
 
 // No output shows which method ran, so this looks at the options themselves.
 test "the table is the default method" {
-  expect Snap { file: none, tolerance: 10 }.method is :table
+  expect Snap { file: none, tolerance: "10" }.method is :table
 }
 
 test "the largest tolerance is accepted, and a larger one is refused" with scenarios {
@@ -75,6 +75,26 @@ test "the largest tolerance is accepted, and a larger one is refused" with scena
     expect run_command("snap -t 9223372036854775808 scan") == CommandResult {
       exit_code: 2,
       stderr: "tonesnap: --tolerance is out of range (see --help)\n",
+    }
+  })
+}
+
+test "a tolerance may be a percentage of each tone" with scenarios {
+  with_tool(() => {
+    readings = "876\n877\n893\n894\n989\n990\n1010\n1011\n1499\n1498\n2566\n2567\n"
+    verdicts = "unmatched\n885\n885\nunmatched\nunmatched\n1000\n1000\nunmatched\n"
+      + "ambiguous\n1500\n2541\nunmatched\n"
+    for words in ["snap --tolerance 1%", "snap -t 1.00% -m search"] {
+      expect run_command(words, input: readings) == CommandResult { stdout: verdicts }
+    }
+
+    expect run_command("compare -t 1% scan").exit_code == 0
+    for words in ["snap -t .5% scan", "snap -t 0.125%", "compare -t 1.% scan"] {
+      expect run_command(words) == CommandResult {
+        exit_code: 2,
+        stderr: "tonesnap: --tolerance has to be an integer, or a percentage such as 1.25% "
+          + "(see --help)\n",
+      }
     }
   })
 }
