@@ -1,17 +1,17 @@
 // The command line, and the exit codes.
 must be proved
 
-import arrays
 import cli
 import io
-import ./allowance
+import ./allowance { Allowance }
 import ./batch { Batch }
 import ./compare
 import ./input
 import ./scan { Line }
+import ./selection
 import ./snapper { Method, Snapper }
 import ./tally { Tally }
-import ./tones { Choice, standard }
+import ./tones { Choice }
 
 // Snaps measured access tones to the standard ones. Every frequency is a whole number of tenths of
 // a hertz, so 885 is 88.5 Hz.
@@ -21,31 +21,42 @@ type Command =
 
 data Snap {
   file: cli.FileOrDash?,    // one reading on each line (default: standard input)
-  tolerance: Text,          // how far a reading may be from its tone, as 10 or 1.5%
+  tolerance: Text?,         // how far a reading may be from its tone, as 10 or 1.5%
+  tones: cli.Setting?,      // the tones in use: 51 (the default), 50 or 38
   method: Method = :table,  // how to find the tone
 }
 
 data Compare {
   file: cli.FileOrDash?,  // one reading on each line (default: standard input)
-  tolerance: Text,        // how far a reading may be from its tone, as 10 or 1.5%
+  tolerance: Text?,       // how far a reading may be from its tone, as 10 or 1.5%
+  tones: cli.Setting?,    // the tones in use: 51 (the default), 50 or 38
 }
 
 Command is cli.Cli
 
 Snap is cli.Cli {
-  file as "FILE", tolerance as "-t --tolerance AMOUNT", method as "-m --method"
+  file as "FILE",
+  tolerance as "-t --tolerance AMOUNT",
+  tones as "--tones LIST",
+  method as "-m --method"
 }
 
-Compare is cli.Cli { file as "FILE", tolerance as "-t --tolerance AMOUNT" }
+Compare is cli.Cli {
+  file as "FILE", tolerance as "-t --tolerance AMOUNT", tones as "--tones LIST"
+}
 
 type Failure = invalid_lines(count: Int, first: Int) | no_readings | write_failed(io.Error)
 
-fn choose(tolerance: Str) -> Choice {
-  allowed = allowance.parse(tolerance) catch e {
-    fail cli.invalid("tonesnap", "--tolerance {e.message}")
-  }
+fn choose(tolerance: Text?, list: cli.Setting?) -> Choice {
+  fallback: Allowance? = if tolerance is some(text) { parse_tolerance(text) } else { none }
+  selected = selection.named(list?.text() else selection.default_name)
+    else fail cli.invalid("tonesnap", "--tones has to be 51, 50 or 38")
 
-  arrays.map(standard, tone => some(allowed.for_tone(tone)))
+  selection.resolve(selected, fallback) else fail cli.invalid("tonesnap", "--tolerance is needed")
+}
+
+fn parse_tolerance(text: Str) -> Allowance {
+  allowance.parse(text) catch e { fail cli.invalid("tonesnap", "--tolerance {e.message}") }
 }
 
 fn write(bytes: [u8]) {
@@ -67,7 +78,8 @@ fn deliver(done: Batch, edit total: Tally) {
 // An invalid line gets a verdict like any other, and only fails the run once all are written.
 fn run_snap(options: Snap) {
   claim before Snapper.snap_all(running, _) {
-    running.method() == options.method and choose(options.tolerance) returned running.choice()
+    running.method() == options.method
+      and choose(options.tolerance, options.tones) returned running.choice()
   }
 
   // Nothing but verdicts is printed.
@@ -79,7 +91,7 @@ fn run_snap(options: Snap) {
     any input.fold<Tally> returned total { check_lines(total) returned _ }
   }
 
-  snapper = Snapper(options.method, choose(options.tolerance))
+  snapper = Snapper(options.method, choose(options.tolerance, options.tones))
   counts = input.fold(
     options.file?.path(),
     :at_once,
@@ -100,9 +112,11 @@ fn check_lines(counts: Tally) {
 }
 
 fn run_compare(options: Compare) {
-  claim before compare.Methods.new(choice) { choose(options.tolerance) returned choice }
+  claim before compare.Methods.new(choice) {
+    choose(options.tolerance, options.tones) returned choice
+  }
 
-  methods = compare.Methods(choose(options.tolerance))
+  methods = compare.Methods(choose(options.tolerance, options.tones))
   (trial, counts) = input.fold(
     options.file?.path(),
     :in_full_pieces,

@@ -65,7 +65,7 @@ test "a wrong command line or a missing file exits with 2" with scenarios {
 
 // No output shows which method ran, so this looks at the options themselves.
 test "the table is the default method" {
-  expect Snap { file: none, tolerance: "10" }.method is :table
+  expect Snap { file: none, tolerance: "10", tones: none }.method is :table
 }
 
 test "the largest tolerance is accepted, and a larger one is refused" with scenarios {
@@ -95,6 +95,28 @@ test "a tolerance may be a percentage of each tone" with scenarios {
         stderr: "tonesnap: --tolerance has to be an integer, or a percentage such as 1.25% "
           + "(see --help)\n",
       }
+    }
+  })
+}
+
+test "only the tones in the chosen list count" with scenarios {
+  with_tool(() => {
+    expect run_command("snap --tones 51 -t 10 scan") == CommandResult { stdout: scan_verdicts }
+    expect run_command("snap --tones 50 -t 10", input: "1500\n1504\n1507\n693\n2541\n")
+      == CommandResult { stdout: "unmatched\n1514\n1514\n693\n2541\n" }
+
+    write_file("scan.txt", "1500\n1490\n1489\n1598\n693\n680\n2541\n2544\n3001\n88.5\n")
+    expect run_command("snap --tones 38 -t 1.6% --method search scan.txt") == CommandResult {
+      exit_code: 1,
+      stdout: "1514\n1514\nunmatched\n1622\nunmatched\n670\n2503\nunmatched\n"
+        + "out-of-range\ninvalid\n",
+      stderr: "tonesnap: line 10 isn't a whole number of tenths of a hertz (invalid lines: 1)\n",
+    }
+
+    expect run_command("compare --tones 38 -t 1.6% scan").exit_code == 0
+    for words in ["snap", "snap --tones 38", "compare --tones 50 scan"] {
+      expect run_command(words)
+        == CommandResult { exit_code: 2, stderr: "tonesnap: --tolerance is needed (see --help)\n" }
     }
   })
 }
