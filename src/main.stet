@@ -8,9 +8,10 @@ import ./batch { Batch }
 import ./compare
 import ./input
 import ./scan { Line }
-import ./selection
+import ./selection { Selection }
 import ./snapper { Method, Snapper }
 import ./tally { Tally }
+import ./tone_file
 import ./tones { Choice }
 
 // Snaps measured access tones to the standard ones. Every frequency is a whole number of tenths of
@@ -22,14 +23,14 @@ type Command =
 data Snap {
   file: cli.FileOrDash?,    // one reading on each line (default: standard input)
   tolerance: Text?,         // how far a reading may be from its tone, as 10 or 1.5%
-  tones: cli.Setting?,      // the tones in use: 51 (the default), 50 or 38
+  tones: cli.Setting?,      // the tones in use: 51 (the default), 50, 38 or a tone file
   method: Method = :table,  // how to find the tone
 }
 
 data Compare {
   file: cli.FileOrDash?,  // one reading on each line (default: standard input)
   tolerance: Text?,       // how far a reading may be from its tone, as 10 or 1.5%
-  tones: cli.Setting?,    // the tones in use: 51 (the default), 50 or 38
+  tones: cli.Setting?,    // the tones in use: 51 (the default), 50, 38 or a tone file
 }
 
 Command is cli.Cli
@@ -45,14 +46,23 @@ Compare is cli.Cli {
   file as "FILE", tolerance as "-t --tolerance AMOUNT", tones as "--tones LIST"
 }
 
-type Failure = invalid_lines(count: Int, first: Int) | no_readings | write_failed(io.Error)
+type Failure =
+  | bad_tone_file(name: Text, mistake: tone_file.Mistake)
+  | invalid_lines(count: Int, first: Int)
+  | no_readings
+  | write_failed(io.Error)
 
 fn choose(tolerance: Text?, list: cli.Setting?) -> Choice {
   fallback: Allowance? = if tolerance is some(text) { parse_tolerance(text) } else { none }
-  selected = selection.named(list?.text() else selection.default_name)
-    else fail cli.invalid("tonesnap", "--tones has to be 51, 50 or 38")
-
+  selected = if list is some(name) { select(name) } else { selection.all_tones }
   selection.resolve(selected, fallback) else fail cli.invalid("tonesnap", "--tolerance is needed")
+}
+
+fn select(list: cli.Setting) -> Selection {
+  if selection.named(list.text()) is some(usual) { return usual }
+
+  contents = io.read("{list.setting()}")
+  tone_file.parse(contents) catch e { fail Failure.bad_tone_file(list.text(), e) }
 }
 
 fn parse_tolerance(text: Str) -> Allowance {
@@ -144,6 +154,7 @@ fn run(command: Command) {
 
 fn report(failure: Failure) -> u8 {
   match failure {
+    :bad_tone_file(name, mistake) => io.report(2, "tonesnap: {name}: {mistake}")
     :invalid_lines(count, first) => io.report(
       1,
       "tonesnap: line {first} isn't a whole number of tenths of a hertz (invalid lines: {count})",

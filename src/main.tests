@@ -121,6 +121,75 @@ test "only the tones in the chosen list count" with scenarios {
   })
 }
 
+test "a tone file gives the tones, and any tolerances of their own" with scenarios {
+  with_tool(() => {
+    write_file(
+      "club.txt",
+      "\u{feff}# Repeaters on the ridge\r\n1514 5\r\n\r\n885\r\n1000\t1.5%  # drifts when cold\r\n",
+    )
+    readings = "1509\n1508\n895\n896\n985\n984\n1500\n915\n"
+    expect run_command("snap --tones club.txt -t 10", input: readings) == CommandResult {
+      stdout: "1514\nunmatched\n885\nunmatched\n1000\nunmatched\nunmatched\nunmatched\n",
+    }
+
+    expect run_command("compare --tones club.txt -t 10 scan").exit_code == 0
+  })
+}
+
+const wide_tones = "1000 100\n1035 5\n1072 20\n1109 0\n"
+
+test "a wide tolerance reaches past its neighbors" with scenarios {
+  with_tool(() => {
+    write_file("wide.txt", wide_tones)
+    readings = "899\n900\n1035\n1045\n1060\n1095\n1101\n1109\n"
+    for method in Method.all {
+      expect run_command("snap --tones wide.txt -m {method.name}", input: readings)
+        == CommandResult {
+          stdout: "unmatched\n1000\nambiguous\n1000\nambiguous\n1000\nunmatched\n1109\n",
+        }
+    }
+  })
+}
+
+test "any value but a list's own name is a file" with scenarios {
+  with_tool(() => {
+    for name in ["38", "038", "-"] { write_file(name, "693\n") }
+    expect run_command("snap -t 0 --tones 38", input: "693").stdout == "unmatched\n"
+    for name in ["./38", "038", "-"] {
+      expect run_command("snap -t 0 --tones {name}", input: "693").stdout == "693\n"
+    }
+  })
+}
+
+// Every command has to refuse these options, whatever is in its scan.
+fn expect_refused(options: Str, message: Str) {
+  for command in ["snap scan", "snap", "compare scan", "compare"] {
+    expect run_command("{command} {options}")
+      == CommandResult { exit_code: 2, stderr: "tonesnap: {message}\n" }
+  }
+}
+
+test "a bad tone file or a missing tolerance exits with 2, and prints no verdict" with scenarios {
+  with_tool(() => {
+    write_file("club.txt", "885\n# and again\n0885 1%\n886\n")
+    expect_refused("--tones club.txt -t 10", "club.txt: line 3: 885 is already listed")
+    expect_refused("--tones club.txt", "club.txt: line 3: 885 is already listed")
+
+    write_file("club.txt", "# None yet\n")
+    expect_refused("--tones club.txt -t 10", "club.txt: it lists no tone")
+    expect_refused("--tones x -t 10", "\"x\": no such file or folder")
+
+    write_file(
+      "club.txt",
+      "# Repeaters on the ridge\n1514 5\n\n885\n1000\t1.5%  # drifts when cold\n",
+    )
+    expect_refused("--tones club.txt", "--tolerance is needed (see --help)")
+
+    write_file("wide.txt", wide_tones)
+    expect_refused("--tones wide.txt -t 101%", "--tolerance is out of range (see --help)")
+  })
+}
+
 test "a reader that goes away ends the tool with 141" with scenarios {
   with_tool(() => {
     process = start_command("snap -t 10 scan")

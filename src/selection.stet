@@ -11,7 +11,7 @@ pub type Entry = left_out | listed | own(Allowance)
 // An entry for each tone in `standard`.
 pub type Selection = [Entry; tone_count]
 
-pub const default_name = "51"
+pub const all_tones: Selection = [:listed; tone_count]
 
 const beyond_the_38: [u16] = [
   693, 1500, 1598, 1655, 1713, 1773, 1835, 1899, 1966, 1995, 2065, 2291, 2541,
@@ -20,7 +20,7 @@ const beyond_the_38: [u16] = [
 // Returns none unless it's the name of a usual list.
 pub fn named(name: Str) -> Selection? {
   match name {
-    "51" => all_but([])
+    "51" => all_tones
     "50" => all_but([1500])
     "38" => all_but(beyond_the_38)
     else => none

@@ -1,0 +1,71 @@
+// The format of a tone file: one standard tone on each line, which may have its own tolerance.
+must not panic
+
+import ./allowance
+import ./selection { Entry, Selection }
+import ./tones { standard, tone_count }
+
+pub type Mistake = bad_line(number: Int, problem: Problem) | no_tones
+
+pub type Problem =
+  | not_a_number
+  | not_standard
+  | repeated(tone: u16)
+  | bad_tolerance(allowance.Mistake)
+  | extra_text
+
+Mistake is Shown {
+  fn text(self) -> LogLine {
+    match self {
+      :bad_line(number, problem) => "line {number}: {problem.message()}"
+      :no_tones => "it lists no tone"
+    }
+  }
+}
+
+fn Problem.message(self) -> LogLine {
+  match self {
+    :not_a_number => "the tone isn't a whole number of tenths of a hertz"
+    :not_standard => "the tone isn't a standard one"
+    :repeated(tone) => "{tone} is already listed"
+    :bad_tolerance(mistake) => "the tolerance {mistake.message}"
+    :extra_text => "there's more than a tone and its tolerance"
+  }
+}
+
+const separators = ascii_set(" \t")
+
+pub fn parse(contents: [u8]) -> Selection {
+  var selected: Selection = [:left_out; tone_count]
+  for index, line in (contents.strip_prefix("\u{feff}") else contents).split('\n').list() {
+    fields = line.cut('#').0.trim()
+    if fields.is_empty() { continue }
+    add_tone(edit selected, fields) catch e { fail Mistake.bad_line(index + 1, e) }
+  }
+
+  if selected.all(entry => entry is :left_out) { fail Mistake.no_tones }
+  selected
+}
+
+fn add_tone(edit selected: Selection, fields: [u8]) {
+  (tone, rest) = first_field(fields)
+  number = tone.parse_size_clamped() else fail Problem.not_a_number
+  position = standard.find_where(known => known == number) else fail Problem.not_standard
+  if selected[position] is not :left_out { fail Problem.repeated(standard[position]) }
+  selected[position] = parse_entry(rest)
+}
+
+fn parse_entry(after_tone: [u8]) -> Entry {
+  if after_tone.is_empty() { return :listed }
+
+  (tolerance, rest) = first_field(after_tone)
+  own = allowance.parse(tolerance) catch e { fail Problem.bad_tolerance(e) }
+  if not rest.is_empty() { fail Problem.extra_text }
+  :own(own)
+}
+
+// Returns it along with the fields that follow.
+fn first_field(fields: [u8]) -> ([u8], [u8]) {
+  end = fields.find_in(separators) else fields.size
+  (fields[..end], fields[fields.skip(end, separators)..])
+}

@@ -1,0 +1,49 @@
+// The tones that a file lists, in rising order.
+fn listed(contents: [u8]) -> List<(u16, Entry)> {
+  selected = parse(contents)
+  List
+    .filled_by(tone_count, position => (standard[position], selected[position]))
+    .filter(((_, entry)) => entry is not :left_out)
+}
+
+test "tones come in any order, with or without a tolerance" {
+  expect listed("2541 \t 1.5%\n670\n885\t0")
+    == [(670, :listed), (885, :own(:tenths(0))), (2541, :own(:share(150)))]
+}
+
+test "comments, padding and leading zeros are ignored" {
+  before = each("", "\u{feff}", "\u{feff}# 670\r\n\r\n", " \t\r\u{c}", "0".repeat(30))
+  after = each("", "\n", "\r\n", " \t\r\u{c}\n\n", "#670", " # 1 # 2\n#")
+  expect listed("{before}885{after}") == [(885, :listed)]
+  expect listed("{before}885 007{after}") == [(885, :own(:tenths(7)))]
+}
+
+test "a comment needn't be UTF-8" {
+  expect listed(concat(["885 # caf", [0xe9, 0]])) == [(885, :listed)]
+}
+
+// Blank lines and comments count as lines, and the later mistake isn't the one that's named.
+fn expect_problem(line: Str, expected: Problem) {
+  expect parse("# Ours\n\n670 5\n{line}\nsmudge\n") fails :bad_line(4, problem)
+    and problem == expected
+}
+
+test "the first bad line is named" {
+  for line in ["88.5", "+885", "885,5", "885%", "885\r5", "885\u{c}5", "885\u{b}", "\u{feff}885"] {
+    expect_problem(line, :not_a_number)
+  }
+
+  for line in ["886", "0", "8 85", "66421", "18446744073709552501"] {
+    expect_problem(line, :not_standard)
+  }
+
+  for line in ["670", "0670 5", "670 1%"] { expect_problem(line, :repeated(670)) }
+  for line in ["885 x", "885 .5%", "885 \r5"] { expect_problem(line, :bad_tolerance(:malformed)) }
+  for line in ["885 5 5", "885 1 %"] { expect_problem(line, :extra_text) }
+  expect_problem("885 -1", :bad_tolerance(:negative))
+  expect_problem("885 100.01%", :bad_tolerance(:out_of_range))
+}
+
+test "a file has to list a tone" {
+  expect parse(each("", "\u{feff}", " \r\n\n", "# 885")) fails :no_tones
+}
