@@ -7,6 +7,7 @@ import ./allowance { Allowance }
 import ./batch { Batch }
 import ./compare
 import ./input
+import ./ranges
 import ./scan { Line }
 import ./selection { Selection }
 import ./snapper { Method, Snapper }
@@ -19,6 +20,7 @@ import ./tones { Choice }
 type Command =
   | snap(Snap)        // print a verdict for each line of a scan
   | compare(Compare)  // time the table and the search on a scan
+  | ranges(Ranges)    // print the readings that would be snapped to each tone
 
 data Snap {
   file: cli.FileOrDash?,    // one reading on each line (default: standard input)
@@ -33,6 +35,11 @@ data Compare {
   tones: cli.Setting?,    // the tones in use: 51 (the default), 50, 38 or a tone file
 }
 
+data Ranges {
+  tolerance: Text?,     // how far a reading may be from its tone, as 10 or 1.5%
+  tones: cli.Setting?,  // the tones in use: 51 (the default), 50, 38 or a tone file
+}
+
 Command is cli.Cli
 
 Snap is cli.Cli {
@@ -44,6 +51,10 @@ Snap is cli.Cli {
 
 Compare is cli.Cli {
   file as "FILE", tolerance as "-t --tolerance AMOUNT", tones as "--tones LIST"
+}
+
+Ranges is cli.Cli {
+  tolerance as "-t --tolerance AMOUNT", tones as "--tones LIST"
 }
 
 type Failure =
@@ -145,10 +156,23 @@ fn run_compare(options: Compare) {
   write("{times.summary()}\n")
 }
 
+fn run_ranges(options: Ranges) {
+  claim if succeeds {
+    any choose(tolerance, list) returned choice {
+      tolerance == options.tolerance
+        and list == options.tones
+        and io.printed() == ranges.report(choice).bytes
+    }
+  }
+
+  write(ranges.report(choose(options.tolerance, options.tones)))
+}
+
 fn run(command: Command) {
   match command {
     :snap(options) => run_snap(options)
     :compare(options) => run_compare(options)
+    :ranges(options) => run_ranges(options)
   }
 }
 
@@ -175,6 +199,7 @@ fn main() -> u8 {
   claim if result == 0 { input.open never failed and input.Stream.new never failed }
   claim if result == 0 { input.Source.check_unchanged never failed }
   claim if result == 0 { run_snap never failed and run_compare never failed }
+  claim if result == 0 { run_ranges never failed and choose never failed }
 
   command = cli.read<Command>("tonesnap") catch e { return cli.report(e) }
   run(command) catch e {

@@ -163,7 +163,7 @@ test "any value but a list's own name is a file" with scenarios {
 
 // Every command has to refuse these options, whatever is in its scan.
 fn expect_refused(options: Str, message: Str) {
-  for command in ["snap scan", "snap", "compare scan", "compare"] {
+  for command in ["snap scan", "snap", "compare scan", "compare", "ranges"] {
     expect run_command("{command} {options}")
       == CommandResult { exit_code: 2, stderr: "tonesnap: {message}\n" }
   }
@@ -190,11 +190,27 @@ test "a bad tone file or a missing tolerance exits with 2, and prints no verdict
   })
 }
 
+test "ranges lists the runs of each tone in use, and takes no scan" with scenarios {
+  with_tool(() => {
+    write_file("wide.txt", wide_tones + "2541 20%\n")
+    expect run_command("ranges --tones wide.txt") == CommandResult {
+      stdout: "1000: 900-1029 1041-1051 1093-1100\n1035: none\n1072: none\n1109: 1109-1109\n"
+        + "2541: 2033-3000\n",
+    }
+
+    expect run_command("ranges -t 0", input: "smudge\n")
+      == CommandResult { stdout: model.tones.map(tone => "{tone}: {tone}-{tone}\n").join("") }
+    expect run_command("ranges -t 0 scan").exit_code == 2
+  })
+}
+
 test "a reader that goes away ends the tool with 141" with scenarios {
   with_tool(() => {
-    process = start_command("snap -t 10 scan")
-    process.close_output()
-    expect process.wait_for_exit(1m) == 141
+    for words in ["snap -t 10 scan", "ranges -t 10"] {
+      process = start_command(words)
+      process.close_output()
+      expect process.wait_for_exit(1m) == 141
+    }
   })
 }
 
@@ -235,5 +251,48 @@ test "the whole output matches the model" (
   with_tool(() => {
     expect run_command("snap -t {tolerance} -m {method.name}", input: text)
       == CommandResult { stdout: expected.join("") }
+  })
+}
+
+type Position = Int where 0 <= it < 51
+type Hundredths = Int where 0 <= it <= 2000
+type Amount = tenths(Narrow) | percent(Hundredths)
+
+fn Amount.written(self) -> Text {
+  match self {
+    :tenths(tenths) => "{tenths}"
+    :percent(hundredths) => "{hundredths / 100}.{(hundredths % 100).zero_pad(2)}%"
+  }
+}
+
+fn Amount.around(self, tone: Int) -> Int {
+  match self {
+    :tenths(tenths) => tenths
+    :percent(hundredths) => model.widest_within(tone, hundredths)
+  }
+}
+
+test "with any tone file, snap and ranges both match the model" (
+  first: (Position, Amount?),
+  others: List<(Position, Amount?)>,
+  fallback: Amount,
+  method: Method,
+) with scenarios {
+  var file = "", in_use = List<model.Used>()
+  for position, own in Map.of_pairs([first] + others) {
+    tone = model.tones[position]
+    file.add(if own is some(amount) { "{tone} {amount.written()}\n" } else { "{tone}\n" })
+    in_use.push(model.Used { tone, tolerance: (own else fallback).around(tone) })
+  }
+
+  verdicts = List.filled_by(3001, reading => model.verdict(reading, in_use))
+  every_reading = List.filled_by(3001, reading => "{reading}").join("\n")
+  options = "--tones club -t {fallback.written()}"
+  with_tool(() => {
+    write_file("club", file)
+    expect run_command("snap {options} -m {method.name}", input: every_reading)
+      == CommandResult { stdout: verdicts.join("\n") + "\n" }
+    expect run_command("ranges {options}")
+      == CommandResult { stdout: model.ranges(in_use, verdicts) }
   })
 }

@@ -23,3 +23,28 @@ pub fn verdict(reading: Int, in_use: [Used]) -> Text {
     else => "ambiguous"
   }
 }
+
+// The greatest whole distance that's no more than so many hundredths of a percent of the tone.
+pub fn widest_within(tone: Int, hundredths: Int) -> Int {
+  var distance = 0
+  while (distance + 1) * 100 * 100 <= tone * hundredths { distance += 1 }
+  distance
+}
+
+// `verdicts` has one for each reading, from 0.
+pub fn ranges(in_use: [Used], verdicts: [Text]) -> Text {
+  var text = ""
+  for tone in in_use.map(used => used.tone).sorted() {
+    name = "{tone}"
+    text.add(if verdicts.has(name) { "{name}:" } else { "{name}: none" })
+    for reading, given in verdicts {
+      if given != name { continue }
+      if verdicts.get(reading - 1) != name { text.add(" {reading}") }
+      if verdicts.get(reading + 1) != name { text.add("-{reading}") }
+    }
+
+    text.add("\n")
+  }
+
+  text
+}

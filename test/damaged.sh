@@ -36,6 +36,7 @@ expect_verdicts() {
 for method in table search; do
   expect_verdicts -m "$method" scan
   cat scan | expect_verdicts -m "$method"
+  expect_verdicts -m "$method" --tones 50 scan
 done
 
 # The scan is emptied once the first verdict is out. The pipe is too small for the run to have read

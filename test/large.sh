@@ -26,6 +26,21 @@ for method in table search; do
   cmp expected out
 done
 
+# Tones with their own tolerances take other vector code. These runs were worked out by hand.
+printf '1000 100\n1035 5\n1072 20\n1109 0\n2541 20%%\n' > club
+awk '{
+  r = $1 + 0
+  if (r > 3000) print "out-of-range"
+  else if (r >= 2033) print 2541
+  else if (r == 1109) print 1109
+  else if (r >= 1030 && r <= 1040 || r >= 1052 && r <= 1092) print "ambiguous"
+  else print (r >= 900 && r <= 1100 ? 1000 : "unmatched")
+}' scan > expected_for_club
+for method in table search; do
+  "$PROGRAM" snap --tones club -m "$method" scan > out
+  cmp expected_for_club out
+done
+
 # The order mustn't depend on how many cores share the work, or on how the scan arrives.
 for cores in 1 2 8; do
   STET_CORES=$cores "$PROGRAM" snap -t 10 < scan > out
@@ -47,6 +62,8 @@ expect_times() {
 }
 
 "$PROGRAM" compare -t 10 scan > out
+expect_times 5,000,000
+"$PROGRAM" compare --tones club scan > out
 expect_times 5,000,000
 cat scan | "$PROGRAM" compare -t 10 > out
 expect_times 5,000,000

@@ -54,6 +54,16 @@ expect_text err 'no such file or folder'
 
 expect_exit 2 "$PROGRAM" snap -t 10 .
 
+# A tone file may be anywhere, and may be a pipe, but not a folder.
+echo '885 1%' > club
+ln -s club link
+for tones in "$PWD/club" link /dev/stdin; do
+  cat club | expect_exit 0 "$PROGRAM" ranges --tones "$tones"
+  echo '885: 877-893' | diff - out
+done
+
+expect_exit 2 "$PROGRAM" snap -t 10 --tones . scan
+
 # Standard input that can't be read isn't an empty scan.
 expect_exit 2 sh -c '"$PROGRAM" snap -t 10 0> write_only'
 
@@ -61,6 +71,7 @@ if [ -w /dev/full ]; then
   expect_exit 3 sh -c '"$PROGRAM" snap -t 10 scan > /dev/full'
   expect_text err 'the output is incomplete'
   expect_exit 3 sh -c '"$PROGRAM" compare -t 10 scan > /dev/full'
+  expect_exit 3 sh -c '"$PROGRAM" ranges -t 10 > /dev/full'
 fi
 
 expect_exit 0 "$PROGRAM" --help
