@@ -33,6 +33,8 @@ pub fn Allowance.for_tone(self, tone: u16) -> Tolerance {
 }
 
 pub fn parse(text: [u8]) -> Allowance {
+  claim if succeeds and result is :tenths(tenths) { parsed_int(text) == Int(tenths) }
+
   if text.strip_suffix("%") is some(number) { return :share(parse_share(number)) }
 
   tenths = text.to_int() else {

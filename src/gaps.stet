@@ -11,13 +11,21 @@ type Position = u8 where it < tone_count
 type Gaps { below: Side, above: Side }
 
 fn Gaps.new(choice: Choice) -> Gaps {
+  claim result.describe(choice)
+
   var below = Side {}, above = Side {}
   for tone in 0..tone_count {
+    invariant every gap in 0..=tone { below.at(Gap(gap)).lead(:up, 0, gap, choice) }
+
     reach = reach_of(standard[tone], choice[tone])
     below.set(Gap(tone + 1), below.at(Gap(tone)).with_tone(Position(tone), reach))
   }
 
   for tone in reverse 0..tone_count {
+    invariant every gap in tone..=tone_count {
+      above.at(Gap(gap)).lead(:down, gap, tone_count, choice)
+    }
+
     reach = reach_of(max_reading - standard[tone], choice[tone])
     above.set(Gap(tone), above.at(Gap(tone + 1)).with_tone(Position(tone), reach))
   }
@@ -27,6 +35,14 @@ fn Gaps.new(choice: Choice) -> Gaps {
 
 // This has no branches, so that it can run in a lane.
 inline fn Gaps.verdict(self, gap: Gap, reading: Reading) -> Verdict {
+  claim every choice: Choice {
+    if @describe(choice) and is_in_gap(reading, gap) { is_right(result, reading, choice) }
+  } by {
+    near_is_reached(gap, reading, choice)
+    unfold @below.at(gap).lead(:up, 0, gap, choice)
+    unfold @above.at(gap).lead(:down, gap, tone_count, choice)
+  }
+
   (below, from_bottom) = (@below.at(gap), Split(reading))
   (above, from_top) = (@above.at(gap), Split(max_reading - reading))
   is_near_below = from_bottom.is_below(below.furthest)
@@ -51,6 +67,19 @@ fn reach_of(frequency: Reading, tolerance: Tolerance?) -> Split {
 type Leaders { tone: Position, furthest: Split, second: Split }
 
 fn Leaders.with_tone(self, tone: Position, reach: Split) -> Leaders {
+  claim every direction: Direction, from: Int, to: Int, choice: Choice {
+    if reach.fine < 16
+        and reach.value() == reach_toward(direction, tone, choice)
+        and from <= tone < to {
+      (if tone == to - 1 and @lead(direction, from, to - 1, choice) {
+        result.lead(direction, from, to, choice)
+      })
+        and (if tone == from and @lead(direction, from + 1, to, choice) {
+          result.lead(direction, from, to, choice)
+        })
+    }
+  }
+
   if @furthest.is_below(reach) { return Leaders { tone, furthest: reach, second: @furthest } }
   if @second.is_below(reach) { Leaders { ..self, second: reach } } else { self }
 }
@@ -73,6 +102,10 @@ inline fn Side.at(self, gap: Gap) -> Leaders {
 }
 
 fn Side.set(edit self, gap: Gap, leaders: Leaders) {
+  claim every other: Gap {
+    @at(other) == if other == gap { leaders } else { (old self).at(other) }
+  }
+
   @tones[gap] = leaders.tone
   @furthest_coarse[gap] = leaders.furthest.coarse
   @furthest_fine[gap] = leaders.furthest.fine

@@ -64,6 +64,22 @@ type Failure =
   | write_failed(io.Error)
 
 fn choose(tolerance: Text?, list: cli.Setting?) -> Choice {
+  // It's made from the tolerance and the list that were asked for.
+  claim if succeeds { selection.resolve returned some(result) }
+  claim before selection.resolve(_, fallback) {
+    match tolerance {
+      some(text) => fallback is some(allowed) and allowance.parse(text) returned allowed
+      none => fallback is none
+    }
+  }
+
+  claim before selection.resolve(selected, _) {
+    match list {
+      some(name) => select(name) returned selected
+      none => selected == selection.all_tones
+    }
+  }
+
   fallback: Allowance? = if tolerance is some(text) { parse_tolerance(text) } else { none }
   selected = if list is some(name) { select(name) } else { selection.all_tones }
   selection.resolve(selected, fallback) else fail cli.invalid("tonesnap", "--tolerance is needed")

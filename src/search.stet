@@ -1,7 +1,7 @@
 // Snaps readings by a binary search of the sorted tones.
 must not panic
 
-part gaps
+part gaps, proofs/gaps
 
 import ./scan { Line, too_high }
 import ./tones {
@@ -11,6 +11,7 @@ import ./tones {
 
 // `shared_tolerance` is set if every standard tone is in use, with that same tolerance.
 pub type Search { pub readonly choice: Choice, gaps: Gaps, shared_tolerance: Tolerance? }
+  claim @gaps.describe(@choice)
   claim if @shared_tolerance is not none {
     every tolerance in @choice { tolerance == @shared_tolerance }
   }
@@ -37,7 +38,9 @@ pub fn Search.snap(self, reading: Reading) -> Verdict {
     }
   }
 
-  @gaps.verdict(Gap(standard.partition_point(tone => tone < reading)), reading)
+  gap = Gap(standard.partition_point(tone => tone < reading))
+  prove is_in_gap(reading, gap)
+  @gaps.verdict(gap, reading)
 }
 
 pub fn Search.judge(self, line: Line) -> Verdict {
@@ -96,6 +99,13 @@ inline fn Search.judge_by_neighbors(self, line: Line, tolerance: Tolerance) -> V
   if not is_above(first + 1, high) { verdict = u8(ambiguous) }
   if line == too_high { verdict = u8(out_of_range) }
   if line > too_high { verdict = u8(invalid) }
+  prove if line.reading() is some(reading) { is_right(Verdict(verdict), reading, @choice) } by {
+    prove every tone in 0..tone_count {
+      is_near(tone, Int(line), @choice) == (tone >= first and standard[tone] <= high)
+    }
+  }
+
+  proof tones.one_verdict_is_right(Verdict(verdict), @judge(line), Int(line), @choice)
   Verdict(verdict)
 }
 

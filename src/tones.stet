@@ -59,3 +59,8 @@ pub spec fn is_right(verdict: Verdict, reading: Int, choice: Choice) -> Bool {
     verdict == unmatched and every tone in 0..tone_count { not is_near(tone, reading, choice) }
   }
 }
+
+// No reading has two right verdicts, so any two ways of finding one agree.
+pub proof fn one_verdict_is_right(a: Verdict, b: Verdict, reading: Int, choice: Choice) {
+  claim if is_right(a, reading, choice) and is_right(b, reading, choice) { a == b }
+}

@@ -9,22 +9,32 @@ proof fn right_verdict_is_answer(verdict: Verdict, line: Line, choice: Choice) {
 
   claim is_answer(output.label_for(verdict), line, choice)
 
-  if line.reading() is some(reading) { near_tones(range_list(0, tone_count), reading, choice) }
+  if line.reading() is some(reading) {
+    prove every tone in 0..tone_count {
+      is_within(tone, reading, choice) == tones.is_near(tone, reading, choice)
+    }
+
+    near_tones(tone_count, reading, choice)
+  }
 }
 
 // What the number of tones within tolerance says about their positions in the list.
-proof fn near_tones(listed: [Int], reading: Int, choice: Choice) {
-  decreases listed.size
+proof fn near_tones(count: Int, reading: Int, choice: Choice) {
+  require count >= 0
+  decreases count
 
-  spec near = listed.filter(tone => is_within(tone, reading, choice))
-  claim (near.size == 0) == every tone in listed { not is_within(tone, reading, choice) }
-  claim every tone in listed {
+  spec near = range_list(0, count).filter(tone => is_within(tone, reading, choice))
+  claim (near.size == 0) == every tone in 0..count { not is_within(tone, reading, choice) }
+  claim every tone in 0..count {
     if near.size == 1 and is_within(tone, reading, choice) { tone == near[0] }
   }
 
-  claim (near.size >= 2) == any a in 0..listed.size, b in a + 1..listed.size {
-    is_within(listed[a], reading, choice) and is_within(listed[b], reading, choice)
+  claim (near.size >= 2) == any a in 0..count, b in a + 1..count {
+    is_within(a, reading, choice) and is_within(b, reading, choice)
   }
 
-  if listed.size > 0 { near_tones(listed[..listed.size - 1], reading, choice) }
+  if count > 0 {
+    near_tones(count - 1, reading, choice)
+    prove range_list(0, count) == range_list(0, count - 1) + [count - 1]
+  }
 }
