@@ -67,16 +67,14 @@ fn reach_of(frequency: Reading, tolerance: Tolerance?) -> Split {
 type Leaders { tone: Position, furthest: Split, second: Split }
 
 fn Leaders.with_tone(self, tone: Position, reach: Split) -> Leaders {
-  claim every direction: Direction, from: Int, to: Int, choice: Choice {
-    if reach.fine < 16
-        and reach.value() == reach_toward(direction, tone, choice)
-        and from <= tone < to {
-      (if tone == to - 1 and @lead(direction, from, to - 1, choice) {
-        result.lead(direction, from, to, choice)
-      })
-        and (if tone == from and @lead(direction, from + 1, to, choice) {
-          result.lead(direction, from, to, choice)
-        })
+  // Tones are added from the bottom of the list to go up, and from its top to go down.
+  claim every direction: Direction, choice: Choice {
+    if reach.fine < 16 and reach.value() == reach_toward(direction, tone, choice) {
+      if direction is :up {
+        if @lead(:up, 0, tone, choice) { result.lead(:up, 0, tone + 1, choice) }
+      } else if @lead(:down, tone + 1, tone_count, choice) {
+        result.lead(:down, tone, tone_count, choice)
+      }
     }
   }
 

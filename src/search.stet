@@ -105,7 +105,6 @@ inline fn Search.judge_by_neighbors(self, line: Line, tolerance: Tolerance) -> V
     }
   }
 
-  proof tones.one_verdict_is_right(Verdict(verdict), @judge(line), Int(line), @choice)
   Verdict(verdict)
 }
 

@@ -9,13 +9,7 @@ proof fn right_verdict_is_answer(verdict: Verdict, line: Line, choice: Choice) {
 
   claim is_answer(output.label_for(verdict), line, choice)
 
-  if line.reading() is some(reading) {
-    prove every tone in 0..tone_count {
-      is_within(tone, reading, choice) == tones.is_near(tone, reading, choice)
-    }
-
-    near_tones(tone_count, reading, choice)
-  }
+  if line.reading() is some(reading) { near_tones(tone_count, reading, choice) }
 }
 
 // What the number of tones within tolerance says about their positions in the list.
@@ -33,8 +27,5 @@ proof fn near_tones(count: Int, reading: Int, choice: Choice) {
     is_within(a, reading, choice) and is_within(b, reading, choice)
   }
 
-  if count > 0 {
-    near_tones(count - 1, reading, choice)
-    prove range_list(0, count) == range_list(0, count - 1) + [count - 1]
-  }
+  if count > 0 { near_tones(count - 1, reading, choice) }
 }
