@@ -37,7 +37,7 @@ const separators = ascii_set(" \t")
 
 pub fn parse(contents: [u8]) -> Selection {
   var selected: Selection = [:left_out; tone_count]
-  for index, line in (contents.strip_prefix("\u{feff}") else contents).split('\n').list() {
+  for index, line in (contents.strip_prefix("\u{feff}") else contents).split('\n') {
     fields = line.cut('#').0.trim()
     if fields.is_empty() { continue }
     add_tone(edit selected, fields) catch e { fail Mistake.bad_line(index + 1, e) }
