@@ -1,7 +1,6 @@
 // Which tones a club uses, and how each comes by its tolerance.
 must not panic
 
-import arrays
 import ./allowance { Allowance }
 import ./tones { Choice, standard, tone_count }
 
@@ -28,7 +27,12 @@ pub fn named(name: Str) -> Selection? {
 }
 
 fn all_but(left_out: [u16]) -> Selection {
-  arrays.map(standard, tone => if left_out.has(tone) { Entry.left_out } else { Entry.listed })
+  var selected = all_tones
+  for position, tone in standard {
+    if left_out.has(tone) { selected[position] = :left_out }
+  }
+
+  selected
 }
 
 // Returns none if a tone is left with no tolerance.
