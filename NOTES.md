@@ -1,7 +1,8 @@
 # Notes
 
 ## Open questions
-None.
+- Should `--heading` copy a first line that's only a number, such as `884` or `2019`? It doesn't, and gives that line its verdict. If a scan had no heading after all, its first reading would be lost, and would be printed as though it were a snapped tone, against rules 2 to 6.
+- Should a heading have to have a word? It needn't, since the ticket sets no such limit. So under `--heading`, a damaged first line such as `88.5` is copied and the run succeeds. So is a whole scan whose lines end with CR alone, since that's one line.
 
 ## Rules that must always hold
 1. With any tones and tolerances, the table and the search give the same result for every reading in the supported range.
@@ -21,10 +22,12 @@ None.
 - A mistake in a tone file exits with 2 before the scan is opened. The first bad line is reported ahead of any missing tolerance.
 - Lines end with LF or CR LF, and the last needs no ending, so one that was cut short is taken as whole. A byte-order mark at the start is dropped.
 - Spaces, tabs, CRs and form feeds around a reading are ignored, and so are leading zeros.
-- In a scan, a blank line or a number with a sign or a point is `invalid`. No line is skipped, so line N of the output is always about line N of the input.
+- In a scan, a blank line or a number with a sign or a point is `invalid`, unless it's the heading. No line is skipped, so line N of the output is always about line N of the input.
+- With `--heading`, the first line is the heading just when it would otherwise be `invalid`. So a heading may be blank, and needn't be UTF-8. A number there, even one that's out of range, gets its verdict and counts in `compare`, and then the scan has no heading.
+- A heading loses only its LF or CR LF, and the scan's byte-order mark. Any other CR is copied, even at the very end of the scan. A scan with nothing but a byte-order mark is empty.
 - After invalid lines, `snap` names the first and counts them all on standard error.
-- `snap` answers each line from a terminal or a pipe without waiting for the next.
+- `snap` answers each line from a terminal or a pipe, including a heading, without waiting for the next.
 - A file is read up to the size that it had when it was opened. If it becomes shorter, or is written over or touched, the run fails with exit code 2, and the verdicts that it printed can't be trusted. Adding lines to its end is fine, and so is renaming or removing it.
 - A file that has grown is trusted if the 4 KB before its old end are unchanged, so an edit of the same length further up, in the same run, isn't noticed.
 - If standard input is a file that has been partly read, as by a script that skips a heading, or is open for writing too, then adding to it also fails the run. That needs /dev/stdin, without which no change to such a file is noticed.
-- `compare` times every line of the scan, including any that are invalid or out of range.
+- `compare` times every line of the scan but a heading, including any that are invalid or out of range.
