@@ -31,20 +31,28 @@ pub table Pace   | fewest_bytes: Size {
 
 // Passes all the lines of a file to `work`, a batch at a time and on any core, and then passes the
 // results to `add` in the file's order. With no path, it reads standard input.
+//
+// `begin` makes the first total. It gets the heading, if one is allowed and the file has one, and
+// then `work` doesn't get that line.
 pub inline fn fold<S: Owned, R: Copy + Owned, E: Copy>(
   path: Path?,
   pace: Pace,
-  take initial: S,
+  allows_heading: Bool,
+  begin: fn(take List<u8>?) -> S fails E | io.Error,
   work: concurrent fn(take List<Line>) -> R,
   add: concurrent fn(edit S, take R) fails E | io.Error,
 ) -> S fails E | io.Error {
   source = open(path)
   match source {
     :file(file, Snapshot { size, .. }) if size > piece_size => {
+      var pieces = Pieces { size }
+      heading = if allows_heading { pieces.take_heading(file) } else { none }
+      initial = begin(heading)
+
       // Each core reads its own pieces of a large file.
       cores.at_most(most_cores_for_file)
       (total, _) = cores.fold_stream(
-        Pieces { size },
+        pieces,
         Pieces.next,
         :in_order,
         initial,
@@ -56,10 +64,14 @@ pub inline fn fold<S: Owned, R: Copy + Owned, E: Copy>(
       total
     }
     else => {
+      var unread = Stream(source.reader(), pace)
+      heading = if allows_heading { take_heading(edit unread.reader) } else { none }
+      initial = begin(heading)
+
       // A short file is done sooner than a thread can start.
       cores.at_most(if source is :file(_, _) { 1 } else { most_cores_for_stream })
       cores.fold_stream(
-        Stream(source.reader(), pace),
+        unread,
         (edit stream) => {
           // Checking after every read also stops a run that's adding to its own input.
           chunk = stream.next()
@@ -132,6 +144,15 @@ fn Pieces.next(edit self) -> (Size, Size)? {
   start = @at
   @at = min(start + piece_size, @size)
   (start, @at)
+}
+
+// If the file has a heading, this returns it, and the pieces start on the next line.
+fn Pieces.take_heading(edit self, file: io.File) -> List<u8>? {
+  var reader = file.reader(max_bytes: @size)
+  skip_byte_order_mark(edit reader)
+  heading = try take_heading(edit reader)
+  @at = reader.position()
+  heading
 }
 
 // The lines of a file that start before this offset.
@@ -277,4 +298,19 @@ fn skip_byte_order_mark(edit reader: io.Reader) {
   if reader.fill(1) == 0 or reader.buffered()[0] != byte_order_mark[0] { return }
   _ = reader.fill(byte_order_mark.size)
   if reader.buffered().starts_with(byte_order_mark) { reader.skip(byte_order_mark.size) }
+}
+
+// Takes the reader's next line if it's a heading, and otherwise takes nothing.
+fn take_heading(edit reader: io.Reader) -> List<u8>? {
+  // It asks for just one more byte than it has, so that it never waits for the second line.
+  var line_size: Size = 0
+  while reader.fill(line_size + 1) > line_size {
+    buffered = reader.buffered()
+    line_size = min(line_size + buffered[line_size..].find_or_end('\n') + 1, buffered.size)
+    if buffered[line_size - 1] == '\n' { break }
+  }
+
+  heading = copy try scan.heading_in(reader.buffered()[..line_size])
+  reader.skip(line_size)
+  heading
 }

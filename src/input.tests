@@ -50,7 +50,14 @@ test "what's added to a file after it was opened isn't read" {
 }
 
 fn batches_from_stdin(pace: Pace) -> List<List<Line>> {
-  fold(none, pace, List<List<Line>>(), lines => lines, (edit all, take lines) => all.push(lines))
+  fold(
+    none,
+    pace,
+    false,
+    _ => List<List<Line>>(),
+    lines => lines,
+    (edit all, take lines) => all.push(lines),
+  )
 }
 
 test "a slow writer's lines can be passed on as each is finished" {
@@ -62,7 +69,14 @@ test "a slow writer's lines can be gathered, so that there are enough to time" {
 }
 
 fn lines_from(path: Path?, pace: Pace) -> List<Line> {
-  fold(path, pace, List<Line>(), lines => lines, (edit all, take lines) => all.append(lines))
+  fold(
+    path,
+    pace,
+    false,
+    _ => List<Line>(),
+    lines => lines,
+    (edit all, take lines) => all.append(lines),
+  )
 }
 
 test "a stream has the same lines however its bytes arrive" (parts: List<Part>, cut: u8, pace: Pace)
@@ -104,6 +118,72 @@ test "a file is read whole or fails, whatever goes wrong" {
   })
 }
 
+data Headed { heading: List<u8>?, lines: List<Line> = [] }
+
+fn headed_from(path: Path?, pace: Pace) -> Headed {
+  fold(
+    path,
+    pace,
+    true,
+    heading => Headed { heading },
+    lines => lines,
+    (edit all, take lines) => all.lines.append(lines),
+  )
+}
+
+// A plain model. The first line is the heading if it would be invalid, and the others are as ever.
+fn split_heading(contents: Str) -> Headed {
+  text = contents.trim_prefix("\u{feff}")
+  lines = scan.parse(text)
+  if lines.first() != scan.not_a_number { return Headed { heading: none, lines } }
+  Headed { heading: copy text.lines()[0].bytes, lines: copy lines[1..] }
+}
+
+test "a stream has the same heading however its bytes arrive" (
+  parts: List<Part>,
+  cut: u8,
+  pace: Pace,
+) with Stdin = FakeStdin.new("") {
+  text = each("", "Tonhöhe ", "\u{feff}Tone") + parts.map(part => part.text).join("")
+  for n, bytes in text.bytes.chunks(1 + Int(cut % 24)).list() { Stdin.after(1s * n, bytes) }
+  expect headed_from(none, pace) == split_heading(text)
+}
+
+test "a file's heading may end anywhere in a piece, or be all that it has" {
+  size = each(0, 10, piece_size - 1, piece_size, 2 * piece_size + 1)
+  rest = each("", "\r\n", "\n885\ntone\n{"x".repeat(piece_size)}\n1514")
+  text = each("", "\u{feff}") + "h".repeat(size) + rest
+  io.save("scan", text)
+  is_right = headed_from("scan", :at_once) == split_heading(text)
+  expect is_right
+}
+
+test "a number on the first line of a large file is kept" {
+  first_line = each("884", "\u{feff}884", "0".repeat(piece_size) + "884")
+  io.save("scan", "{first_line}\n{"x".repeat(piece_size)}\n670")
+  expect headed_from("scan", :at_once)
+    == Headed { heading: none, lines: [884, scan.not_a_number, 670] }
+}
+
+test "a heading isn't read past the size that its file had when it was opened" {
+  var pieces = Pieces { size: 4 }
+  expect pieces.take_heading(file_with("tones\n885\n")) == "tone".bytes
+  expect pieces.next() is none
+}
+
+test "a heading is read whole or the run fails, whatever goes wrong"
+    with Stdin = FakeStdin.new("") {
+  Stdin.after(0s, "\u{feff}To")
+  Stdin.after(1s, "ne\r")
+  Stdin.after(2s, "\n885\n{"x".repeat(100)}")
+  io.save("scan", "\u{feff}Tone\r\n885\n{"x".repeat(piece_size)}")
+  path: Path? = if each(false, true) { "scan" } else { none }
+  simulate(() => {
+    found = headed_from(path, :at_once) catch io.Error(_) { return }
+    expect found == Headed { heading: copy "Tone".bytes, lines: [885, scan.not_a_number] }
+  })
+}
+
 // What another program may do to a scan. Each happens in place, so an open file sees it.
 type Change = append | cut_short | overwrite_line | insert_line | remove_line | replace_all
 
@@ -131,7 +211,8 @@ fn lines_while_changing(path: Path?, changed: Str) -> List<Line> {
   fold(
     path,
     :at_once,
-    List<Line>(),
+    false,
+    _ => List<Line>(),
     lines => lines,
     (edit all, take lines) => {
       if all.is_empty() {

@@ -132,7 +132,8 @@ fn run_snap(options: Snap) {
   counts = input.fold(
     options.file?.path(),
     :at_once,
-    Tally {},
+    false,
+    _ => Tally {},
     lines => Batch(snapper, lines),
     (edit total, done) => deliver(done, edit total),
   )
@@ -157,7 +158,8 @@ fn run_compare(options: Compare) {
   (trial, counts) = input.fold(
     options.file?.path(),
     :in_full_pieces,
-    (compare.Trial(), Tally {}),
+    false,
+    _ => (compare.Trial(), Tally {}),
     lines => (methods.time_round(lines), Tally(lines), lines),
     (edit total, (timed, counted, lines)) => {
       if timed is some(round) { total.0.add(lines, round) }

@@ -75,6 +75,13 @@ pub proof fn damage_is_noticed(line: [u8]) {
   claim if not line.any(byte => byte.is_digit()) { meaning(line) == not_a_number }
 }
 
+// Takes a scan's first line, with its ending if it has one, and returns the heading that it holds.
+// A number is never a heading, since its reading would be lost and its copy would pass for a tone.
+pub fn heading_in(first_line: [u8]) -> [u8]? {
+  if parse(first_line) != [not_a_number] { return none }
+  first_line.strip_suffix("\r\n") else first_line.strip_suffix("\n") else first_line
+}
+
 pub simd fn parse(text: [u8]) -> List<Line> {
   claim result == lines_in(text)
   claim same as plain_parse

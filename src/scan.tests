@@ -22,6 +22,22 @@ test "anything but a whole number is invalid" {
     == [not_a_number]
 }
 
+test "a heading loses its line ending, and nothing else" {
+  heading = each("Tone (tenths)", " Tonhöhe, Relais 2\t", "a\rb", "88.5", " ")
+  ending = each("", "\n", "\r\n")
+  expect heading_in(heading + ending) == heading.bytes
+}
+
+test "a heading may be blank, end with a CR or hold any bytes" {
+  expect heading_in(each("\n", "\r\n")) == "".bytes
+  expect heading_in(each("tone\r", "tone\r\r\n")) == "tone\r".bytes
+  expect heading_in([0xf6, 0, '\n']) == [0xf6, 0]
+}
+
+test "a number is never a heading, and an empty scan has none" {
+  expect heading_in(each("884\n", " 0884\t\r\n", "2019", "3001\n", "")) is none
+}
+
 // The start and the end of a text are left to the byte loop, so a line needs this on both sides to
 // try the vector code.
 const filler = "885\n".repeat(20)
