@@ -16,7 +16,7 @@ import ./tone_file
 import ./tones { Choice }
 
 // Snaps measured access tones to the standard ones. Every frequency is a whole number of tenths of
-// a hertz, so 885 is 88.5 Hz.
+// a hertz, so 885 is 88.5 Hz. If a scan begins with a heading, give snap or compare --heading.
 type Command =
   | snap(Snap)        // print a verdict for each line of a scan
   | compare(Compare)  // time the table and the search on a scan
@@ -27,12 +27,14 @@ data Snap {
   tolerance: Text?,         // how far a reading may be from its tone, as 10 or 1.5%
   tones: cli.Setting?,      // the tones in use: 51 (the default), 50, 38 or a tone file
   method: Method = :table,  // how to find the tone
+  heading: Bool = false,    // copy the first line as a heading, unless it's a whole number
 }
 
 data Compare {
   file: cli.FileOrDash?,  // one reading on each line (default: standard input)
   tolerance: Text?,       // how far a reading may be from its tone, as 10 or 1.5%
   tones: cli.Setting?,    // the tones in use: 51 (the default), 50, 38 or a tone file
+  heading: Bool = false,  // skip the first line as a heading, unless it's a whole number
 }
 
 data Ranges {
@@ -100,6 +102,14 @@ fn write(bytes: [u8]) {
   io.write_stdout(bytes) catch e { fail Failure.write_failed(e) }
 }
 
+// Prints the heading, if there is one, and returns the counts so far. It takes up a line's number.
+fn deliver_heading(take heading: List<u8>?) -> Tally {
+  var line = take heading else return Tally {}
+  line.push('\n')
+  write(line)
+  Tally { lines: 1 }
+}
+
 fn deliver(done: Batch, edit total: Tally) {
   claim if succeeds { io.printed() == done.text }
   claim every earlier: List<Line>, lines: List<Line> {
@@ -119,8 +129,8 @@ fn run_snap(options: Snap) {
       and choose(options.tolerance, options.tones) returned running.choice()
   }
 
-  // Nothing but verdicts is printed.
-  claim never uses Stdout except [deliver]
+  // Nothing but a heading and verdicts is printed.
+  claim never uses Stdout except [deliver_heading, deliver]
 
   // It only succeeds after writing as many batches as it made, and checking their total.
   claim if succeeds { deliver.calls.size == Batch.new.calls.size }
@@ -132,8 +142,8 @@ fn run_snap(options: Snap) {
   counts = input.fold(
     options.file?.path(),
     :at_once,
-    false,
-    _ => Tally {},
+    options.heading,
+    heading => deliver_heading(heading),
     lines => Batch(snapper, lines),
     (edit total, done) => deliver(done, edit total),
   )
@@ -158,7 +168,7 @@ fn run_compare(options: Compare) {
   (trial, counts) = input.fold(
     options.file?.path(),
     :in_full_pieces,
-    false,
+    options.heading,
     _ => (compare.Trial(), Tally {}),
     lines => (methods.time_round(lines), Tally(lines), lines),
     (edit total, (timed, counted, lines)) => {

@@ -232,6 +232,89 @@ test "compare reports on a scan, and refuses one with nothing to time" with scen
   })
 }
 
+test "snap copies a heading in place of invalid, if it's asked to" with scenarios {
+  with_tool(() => {
+    expect run_command("snap --heading -t 10", input: "Tone (tenths)\n884\n1507\n500\n3001\n")
+      == CommandResult { stdout: "Tone (tenths)\n" + scan_verdicts }
+    expect run_command("snap -t 10", input: "Tone (tenths)\n884\n") == CommandResult {
+      exit_code: 1,
+      stdout: "invalid\n885\n",
+      stderr: "tonesnap: line 1 isn't a whole number of tenths of a hertz (invalid lines: 1)\n",
+    }
+
+    write_file("scan.csv", "\u{feff} Tonhöhe, Relais 2 \r\n1500\r\n693\r\n1016\r\n")
+    expect run_command("snap --heading --tones 38 -t 1.6% -m search scan.csv")
+      == CommandResult { stdout: " Tonhöhe, Relais 2 \n1514\nunmatched\n1000\n" }
+  })
+}
+
+test "only the first line can be a heading, and it's still line 1" with scenarios {
+  with_tool(() => {
+    expect run_command("snap --heading -t 10", input: "tone\n884\ntone\n1000\n") == CommandResult {
+      exit_code: 1,
+      stdout: "tone\n885\ninvalid\n1000\n",
+      stderr: "tonesnap: line 3 isn't a whole number of tenths of a hertz (invalid lines: 1)\n",
+    }
+
+    expect run_command("snap --heading -t 10", input: "\n\u{feff}884\n") == CommandResult {
+      exit_code: 1,
+      stdout: "\ninvalid\n",
+      stderr: "tonesnap: line 2 isn't a whole number of tenths of a hertz (invalid lines: 1)\n",
+    }
+  })
+}
+
+test "a scan may have only a heading, or nothing" with scenarios {
+  with_tool(() => {
+    expect run_command("snap --heading -t 10", input: "Readings in 2019")
+      == CommandResult { stdout: "Readings in 2019\n" }
+    for text in ["", "\u{feff}"] {
+      expect run_command("snap --heading -t 10", input: text) == CommandResult {}
+    }
+  })
+}
+
+test "a number on the first line gets its verdict, even with --heading" with scenarios {
+  with_tool(() => {
+    expect run_command("snap --heading -t 10 scan") == CommandResult { stdout: scan_verdicts }
+    expect run_command("snap --heading -t 10", input: " 3001\r\ntone\n") == CommandResult {
+      exit_code: 1,
+      stdout: "out-of-range\ninvalid\n",
+      stderr: "tonesnap: line 2 isn't a whole number of tenths of a hertz (invalid lines: 1)\n",
+    }
+  })
+}
+
+test "compare leaves out a heading, and ranges refuses the option" with scenarios {
+  with_tool(() => {
+    for text in ["Tone (tenths)\n884\n3001\n", "884\n3001\n"] {
+      outcome = run_command("compare --heading -t 10", input: text)
+      expect outcome.exit_code == 0 and outcome.stderr == ""
+      expect outcome.stdout.starts_with("lines: 2, readings in range: 1\ntable ")
+    }
+
+    expect run_command("compare -t 10", input: "Tone (tenths)\n884\n").stdout
+      .starts_with("lines: 2, readings in range: 1\n")
+
+    write_file("scan.csv", "Tone (tenths)\n")
+    expect run_command("compare --heading -t 10 scan.csv") == CommandResult {
+      exit_code: 1,
+      stderr: "tonesnap: the scan has no readings in range to time\n",
+    }
+
+    expect run_command("ranges --heading -t 10")
+      == CommandResult { exit_code: 2, stderr: "tonesnap: unknown option --heading (see --help)\n" }
+  })
+}
+
+test "the help describes --heading" with scenarios {
+  with_tool(() => {
+    for words in ["--help", "snap --help", "compare --help"] {
+      expect run_command(words).stdout.contains("--heading")
+    }
+  })
+}
+
 type Measured = Int where 0 <= it <= 3100
 type Narrow = Int where 0 <= it <= 50
 
