@@ -148,9 +148,25 @@ fn Pieces.next(edit self) -> (Size, Size)? {
 
 // If the file has a heading, this returns it, and the pieces start on the next line.
 fn Pieces.take_heading(edit self, file: io.File) -> List<u8>? {
+  require @at == 0
+
+  // The pieces will give every line but the heading, which would have been invalid.
+  claim never uses files except [files.read]
+  claim @size == old @size
+  claim every contents: List<u8> {
+    if succeeds and io.holds(file.name, contents) and @size <= contents.size {
+      match result {
+        some(heading) => lines_before(contents[..@size], @at) == [scan.not_a_number]
+          and scan.is_line_of(contents[mark_size(contents[..@size])..@at], heading)
+        none => @at == 0 and all_lines(contents[..@size]).first() != scan.not_a_number
+      }
+    }
+  }
+
   var reader = file.reader(max_bytes: @size)
   skip_byte_order_mark(edit reader)
   heading = try take_heading(edit reader)
+  if reader.position() > @size { panic("a reader stops at its max_bytes") }
   @at = reader.position()
   heading
 }
@@ -300,11 +316,43 @@ fn skip_byte_order_mark(edit reader: io.Reader) {
   if reader.buffered().starts_with(byte_order_mark) { reader.skip(byte_order_mark.size) }
 }
 
+// Whether this is the right heading for a text, and the right number of its bytes to take with it.
+// Only a first line that would be invalid is taken, and the lines that are left read as they did.
+spec fn is_heading_taken(text: [u8], heading: List<u8>?, taken: Int) -> Bool {
+  match heading {
+    some(found) => taken == min(text.find_or_end('\n') + 1, text.size)
+      and scan.is_line_of(text[..taken], found)
+      and lines_in(text) == [scan.not_a_number] + lines_in(text[taken..])
+    none => taken == 0 and lines_in(text).first() != scan.not_a_number
+  }
+}
+
 // Takes the reader's next line if it's a heading, and otherwise takes nothing.
 fn take_heading(edit reader: io.Reader) -> List<u8>? {
+  spec start = old reader.position()
+  claim never uses files except [files.read]
+  claim if succeeds { io.Reader.fill never failed }
+  claim every contents: List<u8> {
+    spec end = min(contents.size, reader.end)
+    if succeeds and io.holds(reader.name, contents) and start <= end {
+      is_heading_taken(contents[start..end], result, reader.position() - start)
+    }
+  }
+
   // It asks for just one more byte than it has, so that it never waits for the second line.
   var line_size: Size = 0
   while reader.fill(line_size + 1) > line_size {
+    invariant reader.position() == start
+      and reader.name == old reader.name
+      and reader.end == old reader.end
+    invariant line_size <= reader.buffered().size
+    invariant every contents: List<u8> {
+      if io.holds(reader.name, contents) and line_size > 0 {
+        start + line_size <= min(contents.size, reader.end)
+          and every i in start..start + line_size { contents[i] != '\n' }
+      }
+    }
+
     buffered = reader.buffered()
     line_size = min(line_size + buffered[line_size..].find_or_end('\n') + 1, buffered.size)
     if buffered[line_size - 1] == '\n' { break }

@@ -104,6 +104,13 @@ fn write(bytes: [u8]) {
 
 // Prints the heading, if there is one, and returns the counts so far. It takes up a line's number.
 fn deliver_heading(take heading: List<u8>?) -> Tally {
+  claim if succeeds {
+    match old heading {
+      some(text) => io.printed() == text + ['\n'] and result == Tally { lines: 1 }
+      none => io.write_stdout never called and result == Tally {}
+    }
+  }
+
   var line = take heading else return Tally {}
   line.push('\n')
   write(line)
@@ -132,11 +139,25 @@ fn run_snap(options: Snap) {
   // Nothing but a heading and verdicts is printed.
   claim never uses Stdout except [deliver_heading, deliver]
 
+  // A heading is only printed if it was asked for, and then once, ahead of every verdict.
+  claim before deliver_heading(heading) {
+    deliver never called and (options.heading or heading is none)
+  }
+
+  claim if succeeds { deliver_heading.calls.size == 1 }
+
   // It only succeeds after writing as many batches as it made, and checking their total.
   claim if succeeds { deliver.calls.size == Batch.new.calls.size }
   claim if succeeds {
     any input.fold<Tally> returned total { check_lines(total) returned _ }
   }
+
+  // These keep the proof of main's claims short.
+  claim if succeeds {
+    input.parse_piece never failed and input.Stream.next never failed
+  }
+
+  claim if succeeds { input.Source.check_unchanged never failed }
 
   snapper = Snapper(options.method, choose(options.tolerance, options.tones))
   counts = input.fold(
@@ -163,6 +184,13 @@ fn run_compare(options: Compare) {
   claim before compare.Methods.new(choice) {
     choose(options.tolerance, options.tones) returned choice
   }
+
+  // These keep the proof of main's claims short.
+  claim if succeeds {
+    input.parse_piece never failed and input.Stream.next never failed
+  }
+
+  claim if succeeds { input.Source.check_unchanged never failed }
 
   methods = compare.Methods(choose(options.tolerance, options.tones))
   (trial, counts) = input.fold(
@@ -225,6 +253,10 @@ fn main() -> u8 {
   }
 
   claim if result == 0 { input.open never failed and input.Stream.new never failed }
+  claim if result == 0 {
+    input.take_heading never failed and input.Pieces.take_heading never failed
+  }
+
   claim if result == 0 { input.Source.check_unchanged never failed }
   claim if result == 0 { run_snap never failed and run_compare never failed }
   claim if result == 0 { run_ranges never failed and choose never failed }

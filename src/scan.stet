@@ -55,6 +55,13 @@ pub spec fn is_line_start(text: [u8], at: Int) -> Bool {
   at == 0 or (0 < at <= text.size and text[at - 1] == '\n')
 }
 
+// Whether a line is this text and its ending, if it has one. A CR before the LF is the ending's.
+pub spec fn is_line_of(line: [u8], text: [u8]) -> Bool {
+  line == text + ['\r', '\n']
+    or (line == text + ['\n'] and text.last() != '\r')
+    or (line == text and text.last() != '\n')
+}
+
 // No line is skipped or counted twice, even if it's blank or damaged.
 pub proof fn every_line_counts(text: [u8]) {
   claim lines_in(text).size == text.count_of('\n') + Int(not is_line_start(text, text.size))
@@ -78,6 +85,9 @@ pub proof fn damage_is_noticed(line: [u8]) {
 // Takes a scan's first line, with its ending if it has one, and returns the heading that it holds.
 // A number is never a heading, since its reading would be lost and its copy would pass for a tone.
 pub fn heading_in(first_line: [u8]) -> [u8]? {
+  claim (result is not none) == (lines_in(first_line) == [not_a_number])
+  claim if result is some(heading) { is_line_of(first_line, heading) }
+
   if parse(first_line) != [not_a_number] { return none }
   first_line.strip_suffix("\r\n") else first_line.strip_suffix("\n") else first_line
 }
