@@ -133,10 +133,16 @@ fn headed_from(path: Path?, pace: Pace) -> Headed {
 
 // A plain model. The first line is the heading if it would be invalid, and the others are as ever.
 fn split_heading(contents: Str) -> Headed {
-  text = contents.trim_prefix("\u{feff}")
-  lines = scan.parse(text)
+  lines = scan.parse(contents.trim_prefix("\u{feff}"))
   if lines.first() != scan.not_a_number { return Headed { heading: none, lines } }
-  Headed { heading: copy text.lines()[0].bytes, lines: copy lines[1..] }
+
+  // `Str.lines` drops a byte-order mark itself.
+  Headed { heading: copy contents.lines()[0].bytes, lines: copy lines[1..] }
+}
+
+test "a heading loses only the byte-order mark that starts the scan" {
+  io.save("scan", "\u{feff}\u{feff}tone\n")
+  expect headed_from("scan", :at_once) == Headed { heading: copy "\u{feff}tone".bytes }
 }
 
 test "a stream has the same heading however its bytes arrive" (
