@@ -285,6 +285,34 @@ test "a number on the first line gets its verdict, even with --heading" with sce
   })
 }
 
+test "readings on the first line aren't passed off as a heading" with scenarios {
+  with_tool(() => {
+    stderr = "tonesnap: line 1 isn't a whole number of tenths of a hertz (invalid lines: 1)\n"
+    for text in ["Tone\r884\r1507\r", "884,1507,500\n", "88.5", "2019-03-01\n"] {
+      expect run_command("snap --heading -t 10", input: text)
+        == CommandResult { exit_code: 1, stdout: "invalid\n", stderr }
+    }
+
+    write_file("scan.gz", concat([[0x1f, 0x8b, 8, 8, 0, 0, 0, 0, 0, 3], "scan", [0, 0xb3, 0xb0]]))
+    expect run_command("snap --heading -t 10 scan.gz")
+      == CommandResult { exit_code: 1, stdout: "invalid\n", stderr }
+
+    write_file("scan.csv", "\u{feff}88.5\r\n884\r\n1507\r\n")
+    expect run_command("snap --heading -t 10 -m search scan.csv")
+      == CommandResult { exit_code: 1, stdout: "invalid\n885\nambiguous\n", stderr }
+    expect run_command("compare --heading -t 10 scan.csv").stdout
+      .starts_with("lines: 3, readings in range: 2\n")
+  })
+}
+
+test "a heading may have digits if it has a letter, in any script" with scenarios {
+  with_tool(() => {
+    expect run_command("snap --heading -t 10", input: "音\t2019 \r\r\n884\r\r\n")
+      == CommandResult { stdout: "音\t2019 \r\n885\n" }
+    expect run_command("snap --heading -t 10", input: "88x\n") == CommandResult { stdout: "88x\n" }
+  })
+}
+
 test "compare leaves out a heading, and ranges refuses the option" with scenarios {
   with_tool(() => {
     for text in ["Tone (tenths)\n884\n3001\n", "884\n3001\n"] {
