@@ -157,8 +157,9 @@ fn Pieces.take_heading(edit self, file: io.File) -> List<u8>? {
     if succeeds and io.holds(file.name, contents) and @size <= contents.size {
       match result {
         some(heading) => lines_before(contents[..@size], @at) == [scan.not_a_number]
+          and scan.has_heading(contents[mark_size(contents[..@size])..@size])
           and scan.is_line_of(contents[mark_size(contents[..@size])..@at], heading)
-        none => @at == 0 and all_lines(contents[..@size]).first() != scan.not_a_number
+        none => @at == 0 and not scan.has_heading(contents[mark_size(contents[..@size])..@size])
       }
     }
   }
@@ -317,13 +318,14 @@ fn skip_byte_order_mark(edit reader: io.Reader) {
 }
 
 // Whether this is the right heading for a text, and the right number of its bytes to take with it.
-// Only a first line that would be invalid is taken, and the lines that are left read as they did.
+// The line that's taken would have been invalid, and the lines that are left read as they did.
 spec fn is_heading_taken(text: [u8], heading: List<u8>?, taken: Int) -> Bool {
   match heading {
-    some(found) => taken == min(text.find_or_end('\n') + 1, text.size)
+    some(found) => scan.has_heading(text)
+      and taken == min(text.find_or_end('\n') + 1, text.size)
       and scan.is_line_of(text[..taken], found)
       and lines_in(text) == [scan.not_a_number] + lines_in(text[taken..])
-    none => taken == 0 and lines_in(text).first() != scan.not_a_number
+    none => taken == 0 and not scan.has_heading(text)
   }
 }
 

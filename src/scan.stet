@@ -82,11 +82,32 @@ pub proof fn damage_is_noticed(line: [u8]) {
   claim if not line.any(byte => byte.is_digit()) { meaning(line) == not_a_number }
 }
 
+// Whether a text's first line is a heading.
+pub spec fn has_heading(text: [u8]) -> Bool {
+  not text.is_empty() and is_heading_text(text[..text.find_or_end('\n')].trim())
+}
+
+// A heading has no control byte but tab, and if it has a digit it has a letter too.
+spec fn is_heading_text(words: [u8]) -> Bool {
+  (every byte in words { byte >= 32 or byte == '\t' })
+    and ((every byte in words { not ('0' <= byte <= '9') })
+      or (any byte in words { 'A' <= byte <= 'Z' or 'a' <= byte <= 'z' or byte > 127 }))
+}
+
 // Takes a scan's first line, with its ending if it has one, and returns the heading that it holds.
-// A number is never a heading, since its reading would be lost and its copy would pass for a tone.
 pub fn heading_in(first_line: [u8]) -> [u8]? {
-  claim (result is not none) == (lines_in(first_line) == [not_a_number])
+  proved require first_line.find_or_end('\n') >= first_line.size - 1
+  claim (result is not none) == has_heading(first_line)
   claim if result is some(heading) { is_line_of(first_line, heading) }
+
+  // A copy of a reading would pass for a tone. So a heading is never a reading, and never has one
+  // behind a CR, which some programs show as the start of another line.
+  claim if result is not none { lines_in(first_line) == [not_a_number] }
+  claim every a in 0..first_line.size, gap in a..first_line.size, b in gap..first_line.size {
+    if not first_line[a].is_space() and first_line[gap] == '\r' and first_line[b].is_digit() {
+      result is none
+    }
+  }
 
   if parse(first_line) != [not_a_number] { return none }
   first_line.strip_suffix("\r\n") else first_line.strip_suffix("\n") else first_line
