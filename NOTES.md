@@ -1,8 +1,7 @@
 # Notes
 
 ## Open questions
-- Should `--heading` copy a first line that's only a number, such as `884` or `2019`? It doesn't, and gives that line its verdict. If a scan had no heading after all, its first reading would be lost, and would be printed as though it were a snapped tone, against rules 2 to 6.
-- Should a heading have to have a word? It needn't, since the ticket sets no such limit. So under `--heading`, a damaged first line such as `88.5` is copied and the run succeeds. So is a whole scan whose lines end with CR alone, since that's one line.
+None.
 
 ## Rules that must always hold
 1. With any tones and tolerances, the table and the search give the same result for every reading in the supported range.
@@ -12,6 +11,7 @@
 5. The output has one verdict per reading, in the input's order.
 6. A damaged line is never taken for a reading, and a run that lost input or output never looks like a success.
 7. `ranges` lists a reading under a tone exactly when `snap`, given the same options, snaps it to that tone.
+8. A first line that isn't a heading, by README.md's rule, gets the verdict that it gets without `--heading`.
 
 ## Other rules
 - The tolerance has no default. It may be left out only if a tone file gives every tone its own, and a bad one is refused even then.
@@ -23,7 +23,7 @@
 - Lines end with LF or CR LF, and the last needs no ending, so one that was cut short is taken as whole. A byte-order mark at the start is dropped.
 - Spaces, tabs, CRs and form feeds around a reading are ignored, and so are leading zeros.
 - In a scan, a blank line or a number with a sign or a point is `invalid`, unless it's the heading. No line is skipped, so line N of the output is always about line N of the input.
-- With `--heading`, the first line is the heading just when it would otherwise be `invalid`. So a heading may be blank, and needn't be UTF-8. A number there, even one that's out of range, gets its verdict and counts in `compare`, and then the scan has no heading.
+- A heading needn't be UTF-8. A first line that isn't a heading counts in `compare`, and then the scan has no heading.
 - A heading loses only its LF or CR LF, and the scan's byte-order mark. Any other CR is copied, even at the very end of the scan. A scan with nothing but a byte-order mark is empty.
 - After invalid lines, `snap` names the first and counts them all on standard error.
 - `snap` answers each line from a terminal or a pipe, including a heading, without waiting for the next.

@@ -131,13 +131,19 @@ fn headed_from(path: Path?, pace: Pace) -> Headed {
   )
 }
 
-// A plain model. The first line is the heading if it would be invalid, and the others are as ever.
+// A plain model. The first line may be a heading, and the others are as ever.
 fn split_heading(contents: Str) -> Headed {
   lines = scan.parse(contents.trim_prefix("\u{feff}"))
-  if lines.first() != scan.not_a_number { return Headed { heading: none, lines } }
+  if lines.is_empty() { return Headed { heading: none } }
 
-  // `Str.lines` drops a byte-order mark itself.
-  Headed { heading: copy contents.lines()[0].bytes, lines: copy lines[1..] }
+  first_line = contents.lines()[0]  // `Str.lines` drops a byte-order mark itself.
+  left = first_line.trim().bytes
+  has_control = left.any(byte => byte is 0..=8 | 10..=31)
+  has_digit = left.any(byte => byte is '0'..='9')
+  has_letter = left.any(byte => byte is 'A'..='Z' | 'a'..='z' | 128..=255)
+  if has_control or (has_digit and not has_letter) { return Headed { heading: none, lines } }
+
+  Headed { heading: copy first_line.bytes, lines: copy lines[1..] }
 }
 
 test "a heading loses only the byte-order mark that starts the scan" {
@@ -150,7 +156,8 @@ test "a stream has the same heading however its bytes arrive" (
   cut: u8,
   pace: Pace,
 ) with Stdin = FakeStdin.new("") {
-  text = each("", "Tonhöhe ", "\u{feff}Tone") + parts.map(part => part.text).join("")
+  text =
+    each("", "Tonhöhe ", "\u{feff}Tone", "Tone\r", "884,") + parts.map(part => part.text).join("")
   for n, bytes in text.bytes.chunks(1 + Int(cut % 24)).list() { Stdin.after(1s * n, bytes) }
   expect headed_from(none, pace) == split_heading(text)
 }
@@ -169,6 +176,13 @@ test "a number on the first line of a large file is kept" {
   io.save("scan", "{first_line}\n{"x".repeat(piece_size)}\n670")
   expect headed_from("scan", :at_once)
     == Headed { heading: none, lines: [884, scan.not_a_number, 670] }
+}
+
+test "a first line of a large file that isn't a heading is invalid" {
+  first_line = each("88.5", "\u{feff}884,1507", "h".repeat(piece_size) + "\r884")
+  io.save("scan", "{first_line}\n{"x".repeat(piece_size)}\n670")
+  expect headed_from("scan", :at_once)
+    == Headed { heading: none, lines: [scan.not_a_number, scan.not_a_number, 670] }
 }
 
 test "a heading isn't read past the size that its file had when it was opened" {

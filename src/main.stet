@@ -27,14 +27,14 @@ data Snap {
   tolerance: Text?,         // how far a reading may be from its tone, as 10 or 1.5%
   tones: cli.Setting?,      // the tones in use: 51 (the default), 50, 38 or a tone file
   method: Method = :table,  // how to find the tone
-  heading: Bool = false,    // copy the first line as a heading, unless it's a whole number
+  heading: Bool = false,    // copy the first line if it's a heading
 }
 
 data Compare {
   file: cli.FileOrDash?,  // one reading on each line (default: standard input)
   tolerance: Text?,       // how far a reading may be from its tone, as 10 or 1.5%
   tones: cli.Setting?,    // the tones in use: 51 (the default), 50, 38 or a tone file
-  heading: Bool = false,  // skip the first line as a heading, unless it's a whole number
+  heading: Bool = false,  // skip the first line if it's a heading
 }
 
 data Ranges {

@@ -109,8 +109,28 @@ pub fn heading_in(first_line: [u8]) -> [u8]? {
     }
   }
 
-  if parse(first_line) != [not_a_number] { return none }
+  prove first_line[..first_line.find_or_end('\n')].trim() == first_line.trim()
+  if first_line.is_empty() or not reads_as_heading(first_line.trim()) { return none }
   first_line.strip_suffix("\r\n") else first_line.strip_suffix("\n") else first_line
+}
+
+// A whole scan may be on one line, so this takes a single pass, with no early exit to stop it from
+// being vectorized.
+simd fn reads_as_heading(words: [u8]) -> Bool {
+  claim result == is_heading_text(words)
+
+  var has_control = false, has_digit = false, has_letter = false
+  for at, byte in words {
+    invariant has_control == words[..at].any(seen => seen < ' ' and seen != '\t')
+    invariant has_digit == words[..at].any(seen => seen.is_digit())
+    invariant has_letter == words[..at].any(seen => seen.is_letter() or seen > 127)
+
+    has_control |= byte < ' ' and byte != '\t'
+    has_digit |= byte.is_digit()
+    has_letter |= byte.is_letter() or byte > 127
+  }
+
+  not has_control and (has_letter or not has_digit)
 }
 
 pub simd fn parse(text: [u8]) -> List<Line> {

@@ -23,15 +23,21 @@ test "anything but a whole number is invalid" {
 }
 
 test "a heading loses its line ending, and nothing else" {
-  heading = each("Tone (tenths)", " Tonhöhe, Relais 2\t", "a\rb", "88.5", " ")
+  heading = each("Tone (tenths)", " Tonhöhe, Relais 2\t", "88x", "\u{c}\r(?)\u{7f}", " ")
   ending = each("", "\n", "\r\n")
   expect heading_in(heading + ending) == heading.bytes
 }
 
-test "a heading may be blank, end with a CR or hold any bytes" {
+test "a heading may be blank or end with a CR, and needn't be UTF-8" {
   expect heading_in(each("\n", "\r\n")) == "".bytes
   expect heading_in(each("tone\r", "tone\r\r\n")) == "tone\r".bytes
-  expect heading_in([0xf6, 0, '\n']) == [0xf6, 0]
+  expect heading_in([0xf6, '2', '\n']) == [0xf6, '2']
+}
+
+test "a line with a control byte, or with digits and no letter, isn't a heading" {
+  expect heading_in(each("a\rb", "a\u{c}b", "tone\u{b}", "\u{1f}", "88.5", "8\t8", "@[`\{\u{7f}1"))
+    is none
+  expect heading_in([0xf6, 0, '\n']) is none
 }
 
 test "a number is never a heading, and an empty scan has none" {

@@ -20,8 +20,8 @@ awk 'BEGIN { srand(1); for (line = 0; line < 1000000; line++) print int(rand() *
 "$PROGRAM" snap -t 10 readings > verdicts
 
 # This heading is in Latin-1, and isn't valid UTF-8.
-{ printf '\357\273\277 Tonh\366he,\0002\t\r\n'; cat readings; } > scan
-{ printf ' Tonh\366he,\0002\t\n'; cat verdicts; } > expected
+{ printf '\357\273\277 Tonh\366he,\t2\t\r\n'; cat readings; } > scan
+{ printf ' Tonh\366he,\t2\t\n'; cat verdicts; } > expected
 expect_output
 "$PROGRAM" compare --heading -t 10 scan > out
 grep -qF 'lines: 1,000,000, ' out
@@ -37,6 +37,15 @@ grep -q 'line 1000002 .*(invalid lines: 1)' err
 cp readings scan
 cp verdicts expected
 expect_output
+
+# With CR endings, or in a row, the whole scan is one invalid line.
+for separator in '\r' ,; do
+  tr '\n' "$separator" < readings > scan
+  code=0
+  snap scan > out 2> err || code=$?
+  [ "$code" = 1 ]
+  echo invalid | cmp - out
+done
 
 # Only the last byte of these 50 MB shows that they're a heading.
 { head -c 50000000 /dev/zero | tr '\0' 0; printf x; } > scan
