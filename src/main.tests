@@ -190,6 +190,16 @@ test "a bad tone file or a missing tolerance exits with 2, and prints no verdict
   })
 }
 
+test "a comment can't hide the tones after it behind a CR" with scenarios {
+  with_tool(() => {
+    write_file("club.txt", "1500 # military\r1514\r")
+    expect_refused(
+      "--tones club.txt -t 1%",
+      "club.txt: line 1: a comment goes on after a CR, but line endings have to be LF or CR LF",
+    )
+  })
+}
+
 test "ranges lists the runs of each tone in use, and takes no scan" with scenarios {
   with_tool(() => {
     write_file("wide.txt", wide_tones + "2541 20%\n")
