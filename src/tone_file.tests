@@ -47,3 +47,38 @@ test "the first bad line is named" {
 test "a file has to list a tone" {
   expect parse(each("", "\u{feff}", " \r\n\n", "# 885")) fails :no_tones
 }
+
+type Position = Int where 0 <= it < tone_count
+
+// What a writer might put after a tone, and then before the next.
+table Remark | text: Str {
+  nothing    | ""
+  tolerance  | " 5"
+  comment    | " # ours"
+}
+
+table Gap      | text: Str               | is_supported: Bool {
+  line_feed    | "\n"                    | true
+  crlf         | "\r\n"                  | true
+  padded       | "\r \u{c}\r\n"          | true
+  cr           | "\r"                    | false
+  cr_indented  | "\r\t"                  | false
+  cr_commented | "\r# And another one\r" | false
+}
+
+test "every tone that's written is in use, or the file is refused" (
+  first: (Position, Remark, Gap),
+  others: List<(Position, Remark, Gap)>,
+) {
+  // A long file would nearly always be refused for some other line.
+  written = Map.of(others.first_items(2) + [first], ((at, remark, gap)) => (at, (remark, gap)))
+  var file = ""
+  for position, (remark, gap) in written { file.add("{standard[position]}{remark.text}{gap.text}") }
+
+  in_use = listed(file) catch _ {
+    expect written.any((_, (_, gap)) => not gap.is_supported)
+    return
+  }
+
+  expect in_use.map(((tone, _)) => tone) == written.keys().sorted().map(at => standard[at])
+}
