@@ -18,7 +18,7 @@ None.
 - A tolerance in tenths may be any whole number from 0 to 2^63 - 1, and may have a sign, as in `+5`. A percentage may not. Both may have leading zeros, and a tone file takes just the forms that `--tolerance` does.
 - A percentage is a share of the tone, and is never rounded up.
 - Only `51`, `50` and `38`, written just so, name a list. Any other value of `--tones`, such as `./38`, `038` or `-`, names a file.
-- A tone file has a scan's line endings, byte-order mark, padding and leading zeros, but only spaces and tabs may come between a tone and its tolerance. A comment may hold any bytes.
+- A tone file has a scan's line endings, byte-order mark, padding and leading zeros, but only spaces and tabs may come between a tone and its tolerance. A comment needn't be UTF-8. If it goes on after a CR, that's what's reported of its line, even if the line has no tone or has another mistake.
 - A mistake in a tone file exits with 2 before the scan is opened. The first bad line is reported ahead of any missing tolerance.
 - Lines end with LF or CR LF, and the last needs no ending, so one that was cut short is taken as whole. A byte-order mark at the start is dropped.
 - Spaces, tabs, CRs and form feeds around a reading are ignored, and so are leading zeros.

@@ -13,6 +13,7 @@ pub type Problem =
   | repeated(tone: u16)
   | bad_tolerance(allowance.Mistake)
   | extra_text
+  | text_after_cr
 
 Mistake is Shown {
   fn text(self) -> LogLine {
@@ -30,6 +31,7 @@ fn Problem.message(self) -> LogLine {
     :repeated(tone) => "{tone} is already listed"
     :bad_tolerance(mistake) => "the tolerance {mistake.message}"
     :extra_text => "there's more than a tone and its tolerance"
+    :text_after_cr => "a comment goes on after a CR, but line endings have to be LF or CR LF"
   }
 }
 
@@ -38,13 +40,19 @@ const separators = ascii_set(" \t")
 pub fn parse(contents: [u8]) -> Selection {
   var selected: Selection = [:left_out; tone_count]
   for index, line in (contents.strip_prefix("\u{feff}") else contents).split('\n') {
-    fields = line.cut('#').0.trim()
-    if fields.is_empty() { continue }
-    add_tone(edit selected, fields) catch e { fail Mistake.bad_line(index + 1, e) }
+    add_line(edit selected, line) catch e { fail Mistake.bad_line(index + 1, e) }
   }
 
   if selected.all(entry => entry is :left_out) { fail Mistake.no_tones }
   selected
+}
+
+fn add_line(edit selected: Selection, line: [u8]) {
+  (fields, comment) = line.trim().cut('#')
+
+  // An editor may show what follows a CR as more lines, whose tones the comment would hide.
+  if comment is some(text) and text.has('\r') { fail Problem.text_after_cr }
+  if not fields.is_empty() { add_tone(edit selected, fields.trim_end()) }
 }
 
 fn add_tone(edit selected: Selection, fields: [u8]) {

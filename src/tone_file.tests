@@ -44,6 +44,20 @@ test "the first bad line is named" {
   expect_problem("885 100.01%", :bad_tolerance(:out_of_range))
 }
 
+test "only padding may follow a CR in a comment" {
+  expect listed("885 # ours{each("\r", "\r \t\r\u{c}", "\r\r\n")}") == [(885, :listed)]
+  expect listed("885\r# ours") == [(885, :listed)]
+  for line in [
+    "885 # ours\r1514",
+    "#\r885\r",
+    "# a\r \t# b",
+    "885 #\r\u{b}",
+    "885\r915 # a\r1514",
+  ] {
+    expect_problem(line, :text_after_cr)
+  }
+}
+
 test "a file has to list a tone" {
   expect parse(each("", "\u{feff}", " \r\n\n", "# 885")) fails :no_tones
 }
