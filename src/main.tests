@@ -200,6 +200,21 @@ test "a comment can't hide the tones after it behind a CR" with scenarios {
   })
 }
 
+test "a second tone on a line isn't taken for a tolerance" with scenarios {
+  with_tool(() => {
+    problem = "the tolerance is large enough to be a tone, and each tone needs its own line"
+    write_file("club.txt", "# Repeaters\n885 1000\n")
+    expect_refused("--tones club.txt -t 10", "club.txt: line 2: {problem}")
+
+    write_file("club.txt", "1000 100%\n885 669\n2541 0670\n")
+    expect_refused("--tones club.txt", "club.txt: line 3: {problem}")
+
+    write_file("club.txt", "885 669 # wide\r \r\n2541 # by the option\r")
+    expect run_command("ranges --tones club.txt -t 670")
+      == CommandResult { stdout: "885: 216-1554\n2541: 1871-3000\n" }
+  })
+}
+
 test "ranges lists the runs of each tone in use, and takes no scan" with scenarios {
   with_tool(() => {
     write_file("wide.txt", wide_tones + "2541 20%\n")
