@@ -38,6 +38,15 @@ fn Problem.message(self) -> LogLine {
 const separators = ascii_set(" \t")
 
 pub fn parse(contents: [u8]) -> Selection {
+  // No standard tone is ever taken for a tolerance.
+  claim if succeeds {
+    every entry in result {
+      if entry is :own(:tenths(tolerance)) {
+        every tone in standard { tolerance < tone }
+      }
+    }
+  }
+
   var selected: Selection = [:left_out; tone_count]
   for index, line in (contents.strip_prefix("\u{feff}") else contents).split('\n') {
     add_line(edit selected, line) catch e { fail Mistake.bad_line(index + 1, e) }
