@@ -15,7 +15,7 @@ None.
 
 ## Other rules
 - The tolerance has no default. It may be left out only if a tone file gives every tone its own, and a bad one is refused even then.
-- A tolerance in tenths may be any whole number from 0 to 2^63 - 1, and may have a sign, as in `+5`. A percentage may not. Both may have leading zeros, and a tone file takes just the forms that `--tolerance` does.
+- A tolerance in tenths may be any whole number from 0 to 2^63 - 1, or to 669 in a tone file, and may have a sign, as in `+5`. A percentage may not. Both may have leading zeros, and a tone file takes just the forms that `--tolerance` does.
 - A percentage is a share of the tone, and is never rounded up.
 - Only `51`, `50` and `38`, written just so, name a list. Any other value of `--tones`, such as `./38`, `038` or `-`, names a file.
 - A tone file has a scan's line endings, byte-order mark, padding and leading zeros, but only spaces and tabs may come between a tone and its tolerance. A comment needn't be UTF-8. If it goes on after a CR, that's what's reported of its line, even if the line has no tone or has another mistake.

@@ -12,6 +12,7 @@ pub type Problem =
   | not_standard
   | repeated(tone: u16)
   | bad_tolerance(allowance.Mistake)
+  | second_tone
   | extra_text
   | text_after_cr
 
@@ -30,6 +31,7 @@ fn Problem.message(self) -> LogLine {
     :not_standard => "the tone isn't a standard one"
     :repeated(tone) => "{tone} is already listed"
     :bad_tolerance(mistake) => "the tolerance {mistake.message}"
+    :second_tone => "the tolerance is large enough to be a tone, and each tone needs its own line"
     :extra_text => "there's more than a tone and its tolerance"
     :text_after_cr => "a comment goes on after a CR, but line endings have to be LF or CR LF"
   }
@@ -77,6 +79,7 @@ fn parse_entry(after_tone: [u8]) -> Entry {
 
   (tolerance, rest) = first_field(after_tone)
   own = allowance.parse(tolerance) catch e { fail Problem.bad_tolerance(e) }
+  if own is :tenths(tenths) and tenths >= standard[0] { fail Problem.second_tone }
   if not rest.is_empty() { fail Problem.extra_text }
   :own(own)
 }

@@ -44,6 +44,13 @@ test "the first bad line is named" {
   expect_problem("885 100.01%", :bad_tolerance(:out_of_range))
 }
 
+test "a tolerance in tenths has to be below the lowest tone" {
+  expect listed("885 669\n2541 100%") == [(885, :own(:tenths(669))), (2541, :own(:share(10_000)))]
+  for line in ["885 670", "885\t+0671", "885 1000 1514", "885 9223372036854775807"] {
+    expect_problem(line, :second_tone)
+  }
+}
+
 test "only padding may follow a CR in a comment" {
   expect listed("885 # ours{each("\r", "\r \t\r\u{c}", "\r\r\n")}") == [(885, :listed)]
   expect listed("885\r# ours") == [(885, :listed)]
