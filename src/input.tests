@@ -263,3 +263,9 @@ test "a file that changes gives the lines that it had, or fails" (seed: u64, cha
   is_original = found == scan.parse(original)
   expect is_original
 }
+
+test "a half-written reading that's finished during the run fails it" {
+  start = "{"x".repeat(2 * piece_size)}\n100"
+  io.save("scan", start)
+  expect lines_while_changing("scan", start + "0\n") fails io.Error { reason: :changed, .. }
+}
