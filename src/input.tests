@@ -225,8 +225,8 @@ fn Change.apply(self, edit lines: List<Text>, edit rng: random.Rng) {
   }
 }
 
-// Reads the scan, and gives it these contents once its first batch has been passed on.
-fn lines_while_changing(path: Path?, changed: Str) -> List<Line> {
+// Reads the scan, and gives it these contents as the line with this index is passed on.
+fn lines_while_changing(path: Path?, changed: Str, at: Int = 0) -> List<Line> {
   cores.at_most(1)  // Or the whole scan could be read ahead of the change.
   fold(
     path,
@@ -235,7 +235,7 @@ fn lines_while_changing(path: Path?, changed: Str) -> List<Line> {
     _ => List<Line>(),
     lines => lines,
     (edit all, take lines) => {
-      if all.is_empty() {
+      if all.size <= at < all.size + lines.size {
         _ = tasks.sleep(1s)
         file = io.open_to_write("scan")
         file.write_at(0, changed)
@@ -268,4 +268,26 @@ test "a half-written reading that's finished during the run fails it" {
   start = "{"x".repeat(2 * piece_size)}\n100"
   io.save("scan", start)
   expect lines_while_changing("scan", start + "0\n") fails io.Error { reason: :changed, .. }
+}
+
+test "a file that grows at any point fails the run just if its last line had no ending" {
+  smudge = "x".repeat(each(0, 20_000, 2 * piece_size))
+  last_line = each("", "100", "100\r", " ")
+  original = "885\n{smudge}\r\n{last_line}"
+  expected = scan.parse(original)
+  grown = original + each("0", "\n", "0\n670\n")
+  at = each(0..expected.size)
+  io.save("scan", original)
+  if last_line.is_empty() {
+    expect lines_while_changing("scan", grown, at) == expected
+  } else {
+    expect lines_while_changing("scan", grown, at) fails io.Error { reason: :changed, .. }
+  }
+}
+
+test "half a line that's added just after a file is opened isn't read" {
+  io.save("scan", "885\n")
+  source = open("scan")
+  io.open_to_write("scan").add("100")
+  expect source.reader().read_all() == "885\n".bytes
 }

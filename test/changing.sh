@@ -64,3 +64,25 @@ for way in by_name by_link redirected open_for_writing after_first_line; do
     if [ $expected = 0 ]; then cmp original out; fi
   done
 done
+
+# A half-written reading is finished while the first verdicts wait to be printed. The shorter scan
+# is less than a piece, and may have been read to its end by then. Its lines are short so that its
+# verdicts can't all fit in the pipe, which the program enlarges.
+for way in by_name redirected open_for_writing after_first_line; do
+  for lines in 95000 1000000; do
+    { yes 7 | head -n $lines; printf 100; } > scan
+    echo 0 > code
+    { $way 2> err || echo $? > code; } | {
+      read -r one
+      read -r two
+      sleep 0.1
+      echo 0 >> scan
+      cat
+    } > out
+
+    if [ "$(cat code)" != 2 ] || ! grep -qF 'it has changed' err; then
+      echo "$way, $lines lines and a half: got exit code $(cat code): $(cat err)"
+      exit 1
+    fi
+  done
+done
