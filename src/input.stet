@@ -70,7 +70,7 @@ pub inline fn fold<S: Owned, R: Copy + Owned, E: Copy>(
 
       // A short file is done sooner than a thread can start.
       cores.at_most(if source is :file(_, _) { 1 } else { most_cores_for_stream })
-      cores.fold_stream(
+      (total, finished) = cores.fold_stream(
         unread,
         (edit stream) => {
           // Checking after every read also stops a run that's adding to its own input.
@@ -82,7 +82,12 @@ pub inline fn fold<S: Owned, R: Copy + Owned, E: Copy>(
         initial,
         chunk => work(chunk.parse()),
         add,
-      ).0
+      )
+
+      // The reads may run ahead of `add`, so the rest of that line may have come since the last
+      // check.
+      if finished.has_stopped_in_line { source.check_unchanged() }
+      total
     }
   }
 }
@@ -112,6 +117,8 @@ fn open_in_order() -> Source {
 
 fn Source.reader(self) -> io.Reader {
   match self {
+    // The files in /proc have contents, though their size is 0.
+    :file(file, Snapshot { size, .. }) if size > 0 => file.reader(max_bytes: size)
     :file(file, _) | :special(file) => file.reader()
     :rest_of_file(_) | :stdin => io.stdin()
   }
@@ -240,8 +247,12 @@ fn parse_piece(file: io.File, size: Size, start: Size, end: Size) -> List<Line> 
   scan.parse(text[first_line..])
 }
 
-// `unfinished` is the line that has only partly arrived.
-type Stream { reader: io.Reader, pace: Pace, unfinished: List<u8> = [] }
+type Stream {
+  reader: io.Reader,
+  pace: Pace,
+  unfinished: List<u8> = [],          // The line that has only partly arrived.
+  has_stopped_in_line: Bool = false,  // The input has ended, and its last line had no ending.
+}
   // A line is never held back once its end has arrived.
   claim not @unfinished.has('\n')
 
@@ -301,6 +312,7 @@ fn Stream.next(edit self) -> Chunk? {
   }
 
   if @unfinished.is_empty() { return none }
+  @has_stopped_in_line = true
   Chunk { first_line: @unfinished.take(), bytes: [], rest_start: 0 }
 }
 

@@ -24,7 +24,14 @@ pub fn Snapshot.check(self, file: io.File) {
 // is still in the same place. Comparing all of it would take a second pass over every scan.
 fn Snapshot.matches(self, file: io.File) -> Bool {
   now = file.stat()
-  now == @stat or (now.size > @size and bytes_before(file, @size) == @tail)
+  now == @stat or (now.size > @size and @may_grow() and bytes_before(file, @size) == @tail)
+}
+
+// Whatever is added after a line with no ending becomes part of that line, so it was half written.
+fn Snapshot.may_grow(self) -> Bool {
+  tail = @tail else return false
+  has_no_line = tail.is_empty() or tail == "\u{feff}".bytes
+  has_no_line or tail.ends_with("\n")
 }
 
 // Returns none if the file ends too soon.

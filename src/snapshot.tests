@@ -18,6 +18,14 @@ test "a file with a new time and its old size has changed" {
   expect at_start.check(file) fails io.Error { reason: :changed, .. }
 }
 
+test "a scan that has no line yet may grow" {
+  io.save("scan", each("", "\u{feff}"))
+  file = io.open_to_write("scan")
+  at_start = Snapshot(file, file.stat())
+  file.add("885\n")
+  expect at_start.check(file) succeeds
+}
+
 test "a line that's being added at the moment of the check isn't a change" {
   (file, at_start) = touched_scan()
   _ = tasks.all(
