@@ -291,3 +291,8 @@ test "half a line that's added just after a file is opened isn't read" {
   io.open_to_write("scan").add("100")
   expect source.reader().read_all() == "885\n".bytes
 }
+
+test "a scan that's emptied during the run is said to have changed" {
+  io.save("scan", "885\n{"x".repeat(8 * piece_size)}\n100")
+  expect lines_while_changing("scan", "") fails io.Error { reason: :changed, .. }
+}
