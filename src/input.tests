@@ -255,7 +255,8 @@ test "a file that changes gives the lines that it had, or fails" (seed: u64, cha
   io.save("scan", original)
   change.apply(edit lines, edit rng)
 
-  found = lines_while_changing("scan", lines.join("")) catch io.Error(_) {
+  found = lines_while_changing("scan", lines.join("")) catch io.Error(e) {
+    expect e.reason is :changed
     expect change is not :append  // A scan that's still being logged can be read.
     return
   }
@@ -295,4 +296,11 @@ test "half a line that's added just after a file is opened isn't read" {
 test "a scan that's emptied during the run is said to have changed" {
   io.save("scan", "885\n{"x".repeat(8 * piece_size)}\n100")
   expect lines_while_changing("scan", "") fails io.Error { reason: :changed, .. }
+}
+
+test "a scan that's cut short anywhere is said to have changed" {
+  original = "885\n{"x".repeat(each(100_000, 8 * piece_size))}\n1514\n"
+  io.save("scan", original)
+  kept = each(0, 4, 50_000, original.size - 5, original.size - 1)
+  expect lines_while_changing("scan", original[..kept]) fails io.Error { reason: :changed, .. }
 }

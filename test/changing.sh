@@ -61,7 +61,7 @@ for way in by_name by_link redirected open_for_writing after_first_line; do
       exit 1
     fi
 
-    if [ $expected = 0 ]; then cmp original out; fi
+    if [ $expected = 0 ]; then cmp original out; else grep -qF 'it has changed' err; fi
   done
 done
 
