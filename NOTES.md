@@ -27,7 +27,7 @@ None.
 - A heading loses only its LF or CR LF, and the scan's byte-order mark. Any other CR is copied, even at the very end of the scan. A scan with nothing but a byte-order mark is empty.
 - After invalid lines, `snap` names the first and counts them all on standard error.
 - `snap` answers each line from a terminal or a pipe, including a heading, without waiting for the next.
-- A file is read up to the size that it had when it was opened. If it becomes shorter, or is written over or touched, the run fails with exit code 2, and the verdicts that it printed can't be trusted. Adding to it is fine if it ended with LF or had no line, and so is renaming or removing it.
+- A file is read up to the size that it had when it was opened. If it becomes shorter, or is written over or touched, the run fails with exit code 2 and says that the file has changed, and the verdicts that it printed can't be trusted. Adding to it is fine if it ended with LF or had no line, and so is renaming or removing it.
 - A change that comes after the whole scan has been read needn't be noticed, except that `snap` watches a file whose last line had no ending until it has printed every verdict.
 - A file whose size is 0 when it's opened, as those in /proc are, is read to whatever end it has a moment later.
 - A file that has grown is trusted if the 4 KB before its old end are unchanged, so an edit of the same length further up, in the same run, isn't noticed.

@@ -43,52 +43,57 @@ pub inline fn fold<S: Owned, R: Copy + Owned, E: Copy>(
   add: concurrent fn(edit S, take R) fails E | io.Error,
 ) -> S fails E | io.Error {
   source = open(path)
-  match source {
-    :file(file, Snapshot { size, .. }) if size > piece_size => {
-      var pieces = Pieces { size }
-      heading = if allows_heading { pieces.take_heading(file) } else { none }
-      initial = begin(heading)
+  {
+    match source {
+      :file(file, Snapshot { size, .. }) if size > piece_size => {
+        var pieces = Pieces { size }
+        heading = if allows_heading { pieces.take_heading(file) } else { none }
+        initial = begin(heading)
 
-      // Each core reads its own pieces of a large file.
-      cores.at_most(most_cores_for_file)
-      (total, _) = cores.fold_stream(
-        pieces,
-        Pieces.next,
-        :in_order,
-        initial,
-        ((start, end)) => work(parse_piece(file, size, start, end)),
-        add,
-      )
+        // Each core reads its own pieces of a large file.
+        cores.at_most(most_cores_for_file)
+        (total, _) = cores.fold_stream(
+          pieces,
+          Pieces.next,
+          :in_order,
+          initial,
+          ((start, end)) => work(parse_piece(file, size, start, end)),
+          add,
+        )
 
-      source.check_unchanged()
-      total
+        source.check_unchanged()
+        total
+      }
+      else => {
+        var unread = Stream(source.reader(), pace)
+        heading = if allows_heading { take_heading(edit unread.reader) } else { none }
+        initial = begin(heading)
+
+        // A short file is done sooner than a thread can start.
+        cores.at_most(if source is :file(_, _) { 1 } else { most_cores_for_stream })
+        (total, finished) = cores.fold_stream(
+          unread,
+          (edit stream) => {
+            // Checking after every read also stops a run that's adding to its own input.
+            chunk = stream.next()
+            source.check_unchanged()
+            chunk
+          },
+          :in_order,
+          initial,
+          chunk => work(chunk.parse()),
+          add,
+        )
+
+        // The reads may run ahead of `add`, so the rest of that line may have come since the last
+        // check.
+        if finished.has_stopped_in_line { source.check_unchanged() }
+        total
+      }
     }
-    else => {
-      var unread = Stream(source.reader(), pace)
-      heading = if allows_heading { take_heading(edit unread.reader) } else { none }
-      initial = begin(heading)
-
-      // A short file is done sooner than a thread can start.
-      cores.at_most(if source is :file(_, _) { 1 } else { most_cores_for_stream })
-      (total, finished) = cores.fold_stream(
-        unread,
-        (edit stream) => {
-          // Checking after every read also stops a run that's adding to its own input.
-          chunk = stream.next()
-          source.check_unchanged()
-          chunk
-        },
-        :in_order,
-        initial,
-        chunk => work(chunk.parse()),
-        add,
-      )
-
-      // The reads may run ahead of `add`, so the rest of that line may have come since the last
-      // check.
-      if finished.has_stopped_in_line { source.check_unchanged() }
-      total
-    }
+  } catch io.Error(e) {
+    // A `Reader` calls its file busy when it has become shorter.
+    fail if source is :file(file, _) and e.reason is :busy { file.error(:changed) } else { e }
   }
 }
 
@@ -208,7 +213,7 @@ fn parse_piece(file: io.File, size: Size, start: Size, end: Size) -> List<Line> 
 
   // The byte before the piece says if a line starts there. A few after it usually finish its last.
   from = max(start - 1, 0)
-  var text = file.read_exact(from, min(end + 16, size) - from) else fail file.error(:busy)
+  var text = file.read_exact(from, min(end + 16, size) - from) else fail file.error(:changed)
   last_byte = end - 1 - from
   first_line = if start > 0 {
     1 + (text[..last_byte].find('\n') else return [])
@@ -233,7 +238,7 @@ fn parse_piece(file: io.File, size: Size, start: Size, end: Size) -> List<Line> 
 
     searched = text.size
     more = min(piece_size, size - from - searched)
-    text.append(file.read_exact(from + searched, more) else fail file.error(:busy))
+    text.append(file.read_exact(from + searched, more) else fail file.error(:changed))
   }
 
   text.truncate(searched + text[searched..].find_or_end('\n') + 1)

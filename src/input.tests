@@ -42,7 +42,7 @@ test "each line belongs to one piece, wherever the file is cut" (parts: List<Par
 
 test "a file that has become shorter is an error" {
   file = file_with("0".repeat(100))
-  expect parse_piece(file, 101, each(0, 90), 95) fails io.Error { reason: :busy, .. }
+  expect parse_piece(file, 101, each(0, 90), 95) fails io.Error { reason: :changed, .. }
 }
 
 test "what's added to a file after it was opened isn't read" {
