@@ -64,6 +64,12 @@ test "a slow writer's lines can be passed on as each is finished" {
   expect batches_from_stdin(:at_once) == [[885], [1514], [670]]
 }
 
+test "a first line that starts like a byte-order mark doesn't wait for the second"
+    with Stdin = FakeStdin.new([0xef, '\n']) {
+  Stdin.after(5s, "884\n")
+  expect batches_from_stdin(:at_once) == [[scan.not_a_number], [884]]
+}
+
 test "a slow writer's lines can be gathered, so that there are enough to time" {
   expect batches_from_stdin(:in_full_pieces) == [[885, 1514], [670]]
 }
