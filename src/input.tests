@@ -70,6 +70,30 @@ test "a first line that starts like a byte-order mark doesn't wait for the secon
   expect batches_from_stdin(:at_once) == [[scan.not_a_number], [884]]
 }
 
+// Every byte that the reading of a stream treats in its own way.
+const telling_bytes: [u8] = [0xef, 0xbb, 0xbf, '\n', '\r', '8', 'h']
+
+test "each line is passed on as soon as its end arrives" with Stdin = FakeStdin.new("") {
+  text = List.filled_by(each(0..=3), _ => telling_bytes[each(0..telling_bytes.size)]) + ['\n']
+  var expected = List<Int>()
+  for second, byte in concat([text, "884\n"]) {
+    Stdin.after(1s * second, [byte])
+    if byte == '\n' { expected.push(second) }
+  }
+
+  start = Clock.monotonic()
+  seconds = fold(
+    none,
+    :at_once,
+    each(false, true),
+    heading => List.filled(Int(heading is not none), (Clock.monotonic() - start).seconds()),
+    lines => lines.size,
+    (edit all, count) => all.grow_by(count, (Clock.monotonic() - start).seconds()),
+  )
+
+  expect seconds == expected
+}
+
 test "a slow writer's lines can be gathered, so that there are enough to time" {
   expect batches_from_stdin(:in_full_pieces) == [[885, 1514], [670]]
 }
