@@ -328,10 +328,12 @@ fn Chunk.parse(self) -> List<Line> {
 }
 
 fn skip_byte_order_mark(edit reader: io.Reader) {
-  // Testing the first byte alone means that a short line at a terminal is answered at once.
-  if reader.fill(1) == 0 or reader.buffered()[0] != byte_order_mark[0] { return }
-  _ = reader.fill(byte_order_mark.size)
-  if reader.buffered().starts_with(byte_order_mark) { reader.skip(byte_order_mark.size) }
+  // It only waits for a byte while all before it match, so a short line is answered at once.
+  for at, expected in byte_order_mark {
+    if reader.fill(at + 1) <= at or reader.buffered()[at] != expected { return }
+  }
+
+  reader.skip(byte_order_mark.size)
 }
 
 // Whether this is the right heading for a text, and the right number of its bytes to take with it.
