@@ -104,6 +104,7 @@ fn write(bytes: [u8]) {
 
 // Prints the heading, if there is one, and returns the counts so far. It takes up a line's number.
 fn deliver_heading(take heading: List<u8>?) -> Tally {
+  claim if succeeds { io.write_stdout never failed }
   claim if succeeds {
     match old heading {
       some(text) => io.printed() == text + ['\n'] and result == Tally { lines: 1 }
@@ -118,6 +119,7 @@ fn deliver_heading(take heading: List<u8>?) -> Tally {
 }
 
 fn deliver(done: Batch, edit total: Tally) {
+  claim if succeeds { io.write_stdout never failed }
   claim if succeeds { io.printed() == done.text }
   claim every earlier: List<Line>, lines: List<Line> {
     if succeeds and (old total).describes(earlier) and done.counts.describes(lines) {
@@ -158,6 +160,7 @@ fn run_snap(options: Snap) {
   }
 
   claim if succeeds { input.Source.check_unchanged never failed }
+  claim if succeeds { io.write_stdout never failed }
 
   snapper = Snapper(options.method, choose(options.tolerance, options.tones))
   counts = input.fold(
@@ -191,6 +194,7 @@ fn run_compare(options: Compare) {
   }
 
   claim if succeeds { input.Source.check_unchanged never failed }
+  claim if succeeds { io.write_stdout never failed }
 
   methods = compare.Methods(choose(options.tolerance, options.tones))
   (trial, counts) = input.fold(
