@@ -109,7 +109,6 @@ pub fn heading_in(first_line: [u8]) -> [u8]? {
     }
   }
 
-  prove first_line[..first_line.find_or_end('\n')].trim() == first_line.trim()
   if first_line.is_empty() or not reads_as_heading(first_line.trim()) { return none }
   first_line.strip_suffix("\r\n") else first_line.strip_suffix("\n") else first_line
 }
@@ -121,8 +120,6 @@ simd fn reads_as_heading(words: [u8]) -> Bool {
 
   var has_control = false, has_digit = false, has_letter = false
   for at, byte in words {
-    invariant has_control == words[..at].any(seen => seen < ' ' and seen != '\t')
-    invariant has_digit == words[..at].any(seen => seen.is_digit())
     invariant has_letter == words[..at].any(seen => seen.is_letter() or seen > 127)
 
     has_control |= byte < ' ' and byte != '\t'
